@@ -1,0 +1,19 @@
+# Notes
+
+## Open questions about the spec
+- **What if an event is stamped before a tick that came first?** A frame clock often runs a little
+  ahead of the input queue. Such an event is accepted unless the arena has already acted on a later
+  event or deadline. Then it's refused, since moving it would let a tick change the outcome silently.
+- **Can a pan turn into a pinch?** Not by changing winners, since a press has only one. So a pinch
+  can be told to begin with one finger, and later fingers join it.
+
+## Rules that must always hold
+1. No press goes to two gestures.
+2. A claim on several presses takes all of them or none.
+3. A gesture begins once, may move, and then ends or is cancelled once. Nothing is heard of it after.
+4. No gesture is left hanging: it's over once its pointers have lifted and its deadline has passed,
+   or on reset.
+5. Extra clock ticks between events change nothing. Deadlines fire in time order, each at its own time.
+6. An event that's refused changes nothing.
+
+These hold whatever a custom recogniser replies.
