@@ -1,0 +1,32 @@
+// A scripted recogniser, and a short way to say what an arena reports.
+import gestures { Arena, Contestant, Custom, Decision, Event, Point, Reply, Report, Time, Turn }
+
+// The replies that a recogniser will give, in order. When they run out, it waits.
+pub type Script = List<Reply>
+
+pub fn follow_script(edit script: Script, _turn: Turn) -> Reply {
+  if script.is_empty() { Reply { decision: :wait } } else { script.remove(0) }
+}
+
+pub fn scripted(name: Str, decisions: [Decision]) -> Contestant<Text, Script> {
+  script = decisions.map(decision => Reply { decision })
+  Contestant { name, recogniser: :custom(Custom { state: script }) }
+}
+
+pub const origin = Point { x: 0.0, y: 0.0 }
+
+// Describes each report as its time in ms, name, phase and pointers, as in "20 pan began [1]".
+pub fn describe(reports: [Report<Text, Script>]) -> List<Text> {
+  reports.map(report => {
+    pointers = report.touches.map(touch => touch.pointer)
+    "{report.time.ms()} {report.name} {report.phase.name} {pointers}"
+  })
+}
+
+pub type Screen { pub arena: Arena<Text, Script> = Arena.new() }
+
+pub fn Screen.feed(edit self, time: Time, event: Event<Text, Script>) -> List<Text> {
+  describe(@arena.feed(time, event, follow_script))
+}
+
+pub fn Screen.reset(edit self, time: Time) -> List<Text> { describe(@arena.reset(time)) }

@@ -1,0 +1,47 @@
+// What a recogniser is shown on its turn, and what it can reply.
+
+part of gestures
+
+pub type Recogniser<State: Owned + Copy> = custom(Custom<State>)
+
+// A recogniser of the caller's own. Each attempt starts with a copy of `state`, which the step
+// function is given on each of that attempt's turns.
+pub data Custom<State: Owned + Copy> { state: State }
+
+// One press of a pointer, from when it landed.
+pub data Touch {
+  press: PressId,
+  pointer: PointerId,
+  pressed_at: Time,
+  start: Point,
+  position: Point,
+  is_down: Bool,
+}
+
+// Why an attempt has a turn.
+pub type Cause = pressed(Touch) | moved(Touch) | lifted(Touch)
+
+pub data Turn {
+  time: Time,
+  cause: Cause,
+  touches: [Touch],  // The attempt's presses, oldest first, including those that have lifted.
+  has_begun: Bool,   // Whether the attempt has won, and is now a gesture.
+}
+
+pub type Decision =
+  | wait      // Carry on.
+  | withdraw  // Give up. If the gesture has begun, it's cancelled.
+  | claim     // Win the presses and begin the gesture, or carry on if it has begun.
+  | finish    // The same, and then end the gesture.
+
+pub data Reply { decision: Decision }
+
+fn Recogniser.reply(edit self, turn: Turn, step: pure fn(edit State, Turn) -> Reply) -> Reply {
+  match edit self {
+    :custom(custom) => step(edit custom.state, turn)
+  }
+}
+
+fn Recogniser.custom_state(self) -> State? {
+  if self is :custom(custom) { custom.state } else { none }
+}
