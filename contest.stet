@@ -1,7 +1,7 @@
 // Runs the attempts, and decides who wins each press.
 //
-// Work is done in rounds, one for each event. An attempt that's over keeps its place until the
-// round closes, so that positions in the list stay valid.
+// Work is done in rounds, one for each event or deadline. An attempt that's over keeps its place
+// until the round closes, so that positions in the list stay valid.
 
 part of gestures
 
@@ -14,6 +14,7 @@ type Attempt<Name: Owned + Copy + Equal, State: Owned + Copy> {
   recogniser: Recogniser<State>,
   touches: List<Touch>,
   stage: Stage = :waiting,
+  deadline: Time? = none,
 }
 
 type Contest<Name: Owned + Copy + Equal, State: Owned + Copy> {
@@ -38,7 +39,18 @@ fn Attempt.find_down(self, pointer: PointerId) -> Size? {
 }
 
 // Whether something is still to come that will give the attempt a turn.
-fn Attempt.expects_a_turn(self) -> Bool { @touches.any(touch => touch.is_down) }
+fn Attempt.expects_a_turn(self) -> Bool {
+  @deadline is not none or @touches.any(touch => touch.is_down)
+}
+
+fn Attempt.set_timer(edit self, timer: Timer, now: Time) {
+  match timer {
+    :keep => {}
+    :stop => @deadline = none
+    // At the very end of Duration's range, there's no later time for a deadline to fire at.
+    :start(delay) => @deadline = if now + delay > now { now + delay } else { none }
+  }
+}
 
 fn Contest.press(
   edit self,
@@ -88,6 +100,17 @@ fn Contest.move(
   }
 }
 
+// Gives a turn to the oldest attempt that has this deadline.
+fn Contest.fire(edit self, deadline: Time, step: pure fn(edit State, Turn) -> Reply) {
+  at = @attempts.find_where(attempt => attempt.deadline == deadline)
+    else panic("the deadline is one of an attempt's")
+
+  @now = deadline
+  @attempts[at].deadline = none
+  reply = @ask(at, :deadline, step)
+  @apply(at, reply)
+}
+
 fn Contest.cancel(edit self, pointer: PointerId) {
   for at in 0..@attempts.size {
     if @attempts[at].find_down(pointer) is not none { @stop(at, :cancelled) }
@@ -115,6 +138,7 @@ fn Contest.ask(
 }
 
 fn Contest.apply(edit self, at: Size, reply: Reply) {
+  @attempts[at].set_timer(reply.timer, @now)
   had_begun = @attempts[at].stage == :running
   if not had_begun and reply.decision is :claim | :finish { @begin(at) }
 

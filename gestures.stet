@@ -63,8 +63,9 @@ pub type Arena<Name: Owned + Copy + Equal, State: Owned + Copy> { contest: Conte
 
 pub fn Arena.new() -> Arena<Name, State> { Arena { contest: Contest {} } }
 
-// Handles an event, and returns what happened to gestures, in order. Events of a pointer that isn't
-// down are ignored, such as those of a hovering mouse.
+// Fires the deadlines up to and including `time`, and then handles an event. Returns what happened
+// to gestures, in order. Events of a pointer that isn't down are ignored, such as a hovering
+// mouse's.
 pub fn Arena.feed(
   edit self,
   time: Time,
@@ -73,6 +74,7 @@ pub fn Arena.feed(
 ) -> List<Report<Name, State>> fails Refusal {
   if @refusal(time, event) is some(reason) { fail reason }
 
+  earlier = @advance(time, step)
   @contest.now = time
   match event {
     :press(pointer, position, contestants) => @contest.press(pointer, position, contestants, step)
@@ -81,19 +83,45 @@ pub fn Arena.feed(
     :cancel(pointer) => @contest.cancel(pointer)
   }
 
-  @contest.close_round()
+  earlier + @contest.close_round()
 }
 
-// Cancels every gesture and forgets every press. The clock restarts at `time`, even if that's
-// earlier than `now()`.
-pub fn Arena.reset(edit self, time: Time) -> List<Report<Name, State>> {
+// Fires the deadlines up to and including `time`, earliest first, and each at its own time. The
+// arena doesn't remember `time`, so a tick leaves no trace of its own.
+pub fn Arena.advance(
+  edit self,
+  time: Time,
+  step: pure fn(edit State, Turn) -> Reply,
+) -> List<Report<Name, State>> {
+  var reports = List<Report<Name, State>>()
+  while @next_deadline() is some(deadline) and deadline <= time {
+    @contest.fire(deadline, step)
+    reports.append(@contest.close_round())
+  }
+
+  reports
+}
+
+// Advances to `time`, and then cancels every gesture and forgets every press. The clock restarts at
+// `time`, even if that's earlier than `now()`.
+pub fn Arena.reset(
+  edit self,
+  time: Time,
+  step: pure fn(edit State, Turn) -> Reply,
+) -> List<Report<Name, State>> {
+  earlier = @advance(time, step)
   @contest.now = max(@contest.now, time)
   @contest.cancel_all()
   @contest.now = time
-  @contest.close_round()
+  earlier + @contest.close_round()
 }
 
-// The time of the last thing that the arena acted on. An earlier event is refused.
+// When `advance` will next have something to do, for a caller that sets a timer.
+pub fn Arena.next_deadline(self) -> Time? {
+  @contest.attempts.filter_map(attempt => attempt.deadline).min()
+}
+
+// The time of the last event or deadline that the arena acted on. An earlier event is refused.
 pub fn Arena.now(self) -> Time { @contest.now }
 
 // Whether there's no gesture in progress, and no attempt at one.

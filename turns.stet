@@ -19,7 +19,7 @@ pub data Touch {
 }
 
 // Why an attempt has a turn.
-pub type Cause = pressed(Touch) | moved(Touch) | lifted(Touch)
+pub type Cause = pressed(Touch) | moved(Touch) | lifted(Touch) | deadline
 
 pub data Turn {
   time: Time,
@@ -34,7 +34,15 @@ pub type Decision =
   | claim     // Win the presses and begin the gesture, or carry on if it has begun.
   | finish    // The same, and then end the gesture.
 
-pub data Reply { decision: Decision }
+// A delay is never 0, so that a recogniser can't keep the clock from moving on.
+pub type Delay = Duration where it > 0s
+
+// What to do with the attempt's one deadline. It's cleared when it fires.
+pub type Timer = keep | start(Delay) | stop
+
+// An attempt is also over once its pointers have lifted and it has no deadline. If its gesture has
+// begun, that ends it.
+pub data Reply { decision: Decision, timer: Timer = :keep }
 
 fn Recogniser.reply(edit self, turn: Turn, step: pure fn(edit State, Turn) -> Reply) -> Reply {
   match edit self {

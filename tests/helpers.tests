@@ -9,7 +9,10 @@ pub fn follow_script(edit script: Script, _turn: Turn) -> Reply {
 }
 
 pub fn scripted(name: Str, decisions: [Decision]) -> Contestant<Text, Script> {
-  script = decisions.map(decision => Reply { decision })
+  replying(name, decisions.map(decision => Reply { decision }))
+}
+
+pub fn replying(name: Str, script: [Reply]) -> Contestant<Text, Script> {
   Contestant { name, recogniser: :custom(Custom { state: script }) }
 }
 
@@ -29,4 +32,10 @@ pub fn Screen.feed(edit self, time: Time, event: Event<Text, Script>) -> List<Te
   describe(@arena.feed(time, event, follow_script))
 }
 
-pub fn Screen.reset(edit self, time: Time) -> List<Text> { describe(@arena.reset(time)) }
+pub fn Screen.advance(edit self, time: Time) -> List<Text> {
+  describe(@arena.advance(time, follow_script))
+}
+
+pub fn Screen.reset(edit self, time: Time) -> List<Text> {
+  describe(@arena.reset(time, follow_script))
+}
