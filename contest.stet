@@ -12,7 +12,7 @@ type Attempt<Name: Owned + Copy + Equal, State: Owned + Copy> {
   id: GestureId,
   name: Name,
   recogniser: Recogniser<State>,
-  touches: List<Touch>,
+  touches: List<Touch> = [],
   stage: Stage = :waiting,
   deadline: Time? = none,
 }
@@ -25,6 +25,9 @@ type Contest<Name: Owned + Copy + Equal, State: Owned + Copy> {
   attempt_count: Int = 0,
 }
 
+// What became of a new press when it was offered to an attempt.
+type Entry = declined | contested | won
+
 const earliest_time = Duration.from_ms(Int.min_value())
 
 fn holds(touches: [Touch], press: PressId) -> Bool { touches.any(touch => touch.press == press) }
@@ -36,6 +39,10 @@ fn share_a_press(ours: [Touch], theirs: [Touch]) -> Bool {
 // Where the press that this pointer is making now is in `touches`.
 fn Attempt.find_down(self, pointer: PointerId) -> Size? {
   @touches.find_where(touch => touch.is_down and touch.pointer == pointer)
+}
+
+fn Attempt.has_room(self) -> Bool {
+  @stage != :over and @touches.size < @recogniser.max_presses()
 }
 
 // Whether something is still to come that will give the attempt a turn.
@@ -66,19 +73,61 @@ fn Contest.press(
   @press_count += 1
   touch = Touch { press, pointer, pressed_at: @now, start: position, position, is_down: true }
   for contestant in contestants {
-    @attempts.push(Attempt {
-      id: GestureId(@attempt_count),
-      name: contestant.name,
-      recogniser: contestant.recogniser,
-      touches: [touch],
-    })
-
-    @attempt_count += 1
-    at = @attempts.size - 1
-    reply = @ask(at, :pressed(touch), step)
-    @apply(at, reply)
-    if reply.decision is :claim | :finish { return }
+    if @enter(contestant, touch, step) == :won { return }
   }
+}
+
+// Offers a new press to the contestant's attempts, and starts another if none of them takes it.
+fn Contest.enter(
+  edit self,
+  contestant: Contestant<Name, State>,
+  touch: Touch,
+  step: pure fn(edit State, Turn) -> Reply,
+) -> Entry {
+  for at in 0..@attempts.size {
+    if @attempts[at].name != contestant.name or not @attempts[at].has_room() { continue }
+    entry = @offer(at, touch, step)
+    if entry != :declined { return entry }
+  }
+
+  @attempts.push(Attempt {
+    id: GestureId(@attempt_count),
+    name: contestant.name,
+    recogniser: contestant.recogniser,
+  })
+
+  @attempt_count += 1
+  @offer(@attempts.size - 1, touch, step)
+}
+
+fn Contest.offer(
+  edit self,
+  at: Size,
+  touch: Touch,
+  step: pure fn(edit State, Turn) -> Reply,
+) -> Entry {
+  edit attempt = @attempts[at]
+  has_begun = attempt.stage == :running
+  touches = attempt.touches + [touch]
+  reply =
+    attempt.recogniser.reply(Turn { time: @now, cause: :pressed(touch), touches, has_begun }, step)
+
+  entry: Entry = match reply.decision {
+    :withdraw => :declined
+    :release(press) if press == touch.press => :declined
+    :claim | :finish => :won
+    :wait | :release(_) => if has_begun { :won } else { :contested }
+  }
+
+  if entry != :declined { @join(at, touch) }
+  @apply(at, reply)
+  entry
+}
+
+// A gesture shares no press, so it wins one outright by taking it.
+fn Contest.join(edit self, at: Size, touch: Touch) {
+  if @attempts[at].stage == :running { @put_out_rivals(at, [touch]) }
+  @attempts[at].touches.push(touch)
 }
 
 // Moves a pointer, and lifts it there unless it stays down.
@@ -140,27 +189,44 @@ fn Contest.ask(
 fn Contest.apply(edit self, at: Size, reply: Reply) {
   @attempts[at].set_timer(reply.timer, @now)
   had_begun = @attempts[at].stage == :running
-  if not had_begun and reply.decision is :claim | :finish { @begin(at) }
+  match reply.decision {
+    :wait => {}
+    :withdraw => @stop(at, :cancelled)
+    :claim => @begin(at)
+    :finish => {
+      @begin(at)
+      @stop(at, :ended)
+    }
+    :release(press) => @release(at, press)
+  }
 
-  if reply.decision == :withdraw {
-    @stop(at, :cancelled)
-  } else if reply.decision == :finish or not @attempts[at].expects_a_turn() {
+  if not @attempts[at].expects_a_turn() { @stop(at, :ended) }
+  if had_begun and @attempts[at].stage == :running { @report(at, :moved) }
+}
+
+fn Contest.release(edit self, at: Size, press: PressId) {
+  // The last press stays in the list, so that the gesture's ending says where it was.
+  if @attempts[at].touches.all(touch => touch.press == press) {
     @stop(at, :ended)
-  } else if had_begun {
-    @report(at, :moved)
+  } else {
+    @attempts[at].touches.retain(touch => touch.press != press)
   }
 }
 
-// Gives an attempt all of its presses, and puts out every rival for any of them.
+// Gives an attempt all of its presses, unless it has won them already.
 fn Contest.begin(edit self, at: Size) {
-  for other in 0..@attempts.size {
-    if other != at and share_a_press(@attempts[at].touches, @attempts[other].touches) {
-      @attempts[other].stage = :over
-    }
-  }
-
+  if @attempts[at].stage == :running { return }
+  @put_out_rivals(at, @attempts[at].touches)
   @attempts[at].stage = :running
   @report(at, :began)
+}
+
+// A rival that loses one press loses them all, so it can never win just a part of what it
+// contested.
+fn Contest.put_out_rivals(edit self, winner: Size, won: [Touch]) {
+  for at, edit attempt in @attempts {
+    if at != winner and share_a_press(won, attempt.touches) { attempt.stage = :over }
+  }
 }
 
 // Ends an attempt. That's only reported if it had become a gesture.

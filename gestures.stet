@@ -1,7 +1,7 @@
 // An arena in which gesture recognisers compete for timestamped pointer events.
 //
-// Each press starts an attempt by every recogniser that contests it. The attempts take turns to
-// look at the pointer's events, and the first to claim the press wins it and becomes a gesture.
+// Each press starts or joins an attempt by every recogniser that contests it. The attempts take
+// turns to look at their pointers' events, and the first to claim wins and becomes a gesture.
 
 pub module
 

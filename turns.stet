@@ -6,7 +6,15 @@ pub type Recogniser<State: Owned + Copy> = custom(Custom<State>)
 
 // A recogniser of the caller's own. Each attempt starts with a copy of `state`, which the step
 // function is given on each of that attempt's turns.
-pub data Custom<State: Owned + Copy> { state: State }
+pub data Custom<State: Owned + Copy> {
+  state: State,
+
+  // An attempt that holds fewer presses than this is offered each new press that its name contests.
+  // Only if no such attempt takes the press does it start a new one.
+  max_presses: PressCount = 1,
+}
+
+pub type PressCount = Int where it >= 1
 
 // One press of a pointer, from when it landed.
 pub data Touch {
@@ -18,7 +26,7 @@ pub data Touch {
   is_down: Bool,
 }
 
-// Why an attempt has a turn.
+// Why an attempt has a turn. It takes a new press unless it releases that press or withdraws.
 pub type Cause = pressed(Touch) | moved(Touch) | lifted(Touch) | deadline
 
 pub data Turn {
@@ -29,10 +37,11 @@ pub data Turn {
 }
 
 pub type Decision =
-  | wait      // Carry on.
-  | withdraw  // Give up. If the gesture has begun, it's cancelled.
-  | claim     // Win the presses and begin the gesture, or carry on if it has begun.
-  | finish    // The same, and then end the gesture.
+  | wait              // Carry on.
+  | withdraw          // Give up. If the gesture has begun, it's cancelled.
+  | claim             // Win the presses and begin the gesture, or carry on if it has begun.
+  | finish            // The same, and then end the gesture.
+  | release(PressId)  // Carry on without this press. If it's the only one, the attempt is over.
 
 // A delay is never 0, so that a recogniser can't keep the clock from moving on.
 pub type Delay = Duration where it > 0s
@@ -52,4 +61,10 @@ fn Recogniser.reply(edit self, turn: Turn, step: pure fn(edit State, Turn) -> Re
 
 fn Recogniser.custom_state(self) -> State? {
   if self is :custom(custom) { custom.state } else { none }
+}
+
+fn Recogniser.max_presses(self) -> PressCount {
+  match self {
+    :custom(custom) => custom.max_presses
+  }
 }
