@@ -5,7 +5,7 @@
 
 part of gestures
 
-type Stage = waiting | running | over
+type Stage = waiting | deferred | running | over
 
 // One recogniser's try at one gesture.
 type Attempt<Name: Owned + Copy + Equal, State: Owned + Copy> {
@@ -48,6 +48,13 @@ fn Attempt.has_room(self) -> Bool {
 // Whether something is still to come that will give the attempt a turn.
 fn Attempt.expects_a_turn(self) -> Bool {
   @deadline is not none or @touches.any(touch => touch.is_down)
+}
+
+// Deferred claims are in one strict order, so they can't wait for each other in a circle.
+fn Attempt.is_ahead_of(self, claimant: Attempt<Name, State>) -> Bool {
+  if @stage == :over or not share_a_press(@touches, claimant.touches) { return false }
+  if @touches.size != claimant.touches.size { return @touches.size > claimant.touches.size }
+  @stage == :waiting or @id < claimant.id
 }
 
 fn Attempt.set_timer(edit self, timer: Timer, now: Time) {
@@ -116,7 +123,7 @@ fn Contest.offer(
     :withdraw => :declined
     :release(press) if press == touch.press => :declined
     :claim | :finish => :won
-    :wait | :release(_) => if has_begun { :won } else { :contested }
+    :wait | :defer | :release(_) => if has_begun { :won } else { :contested }
   }
 
   if entry != :declined { @join(at, touch) }
@@ -171,8 +178,17 @@ fn Contest.cancel_all(edit self) {
 }
 
 fn Contest.close_round(edit self) -> List<Report<Name, State>> {
+  while @attempts.find_where(attempt => @is_unopposed(attempt)) is some(at) {
+    @begin(at)
+    if not @attempts[at].expects_a_turn() { @stop(at, :ended) }
+  }
+
   @attempts.retain(attempt => attempt.stage != :over)
   replace(edit @reports, [])
+}
+
+fn Contest.is_unopposed(self, claimant: Attempt<Name, State>) -> Bool {
+  claimant.stage == :deferred and not @attempts.any(rival => rival.is_ahead_of(claimant))
 }
 
 fn Contest.ask(
@@ -190,7 +206,8 @@ fn Contest.apply(edit self, at: Size, reply: Reply) {
   @attempts[at].set_timer(reply.timer, @now)
   had_begun = @attempts[at].stage == :running
   match reply.decision {
-    :wait => {}
+    :wait => if not had_begun { @attempts[at].stage = :waiting }
+    :defer => if not had_begun { @attempts[at].stage = :deferred }
     :withdraw => @stop(at, :cancelled)
     :claim => @begin(at)
     :finish => {
@@ -200,7 +217,8 @@ fn Contest.apply(edit self, at: Size, reply: Reply) {
     :release(press) => @release(at, press)
   }
 
-  if not @attempts[at].expects_a_turn() { @stop(at, :ended) }
+  // A deferred claim needs no more turns, since it's only waiting for its rivals.
+  if @attempts[at].stage != :deferred and not @attempts[at].expects_a_turn() { @stop(at, :ended) }
   if had_begun and @attempts[at].stage == :running { @report(at, :moved) }
 }
 

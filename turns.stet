@@ -36,11 +36,15 @@ pub data Turn {
   has_begun: Bool,   // Whether the attempt has won, and is now a gesture.
 }
 
+// A rival is another attempt that holds one of the same presses. It's ahead of a deferred claim if
+// it holds more presses, or as many and is still undecided. Of equal deferred claims, the oldest
+// wins.
 pub type Decision =
   | wait              // Carry on.
   | withdraw          // Give up. If the gesture has begun, it's cancelled.
   | claim             // Win the presses and begin the gesture, or carry on if it has begun.
-  | finish            // The same, and then end the gesture.
+  | defer             // Claim once no rival is ahead, unless a later `wait` takes it back.
+  | finish            // Claim, and then end the gesture.
   | release(PressId)  // Carry on without this press. If it's the only one, the attempt is over.
 
 // A delay is never 0, so that a recogniser can't keep the clock from moving on.

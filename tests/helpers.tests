@@ -16,6 +16,12 @@ pub fn replying(name: Str, script: [Reply]) -> Contestant<Text, Script> {
   Contestant { name, recogniser: :custom(Custom { state: script }) }
 }
 
+// A scripted recogniser that takes up to two presses.
+pub fn pair(decisions: [Decision]) -> Contestant<Text, Script> {
+  state = decisions.map(decision => Reply { decision })
+  Contestant { name: "pair", recogniser: :custom(Custom { state, max_presses: 2 }) }
+}
+
 pub const origin = Point { x: 0.0, y: 0.0 }
 
 // Describes each report as its time in ms, name, phase and pointers, as in "20 pan began [1]".

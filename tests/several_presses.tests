@@ -1,11 +1,6 @@
 // Attempts that hold more than one press.
-import gestures { Contestant, Custom, Decision, PressId, Reply }
-import ./helpers { Screen, Script, origin, scripted }
-
-fn pair(decisions: [Decision]) -> Contestant<Text, Script> {
-  state = decisions.map(decision => Reply { decision })
-  Contestant { name: "pair", recogniser: :custom(Custom { state, max_presses: 2 }) }
-}
+import gestures { Decision, PressId }
+import ./helpers { Screen, origin, pair, scripted }
 
 test "a claim takes all of an attempt's presses" {
   var screen = Screen {}
