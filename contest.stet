@@ -15,6 +15,7 @@ type Attempt<Name: Owned + Copy + Equal, State: Owned + Copy> {
   touches: List<Touch> = [],
   stage: Stage = :waiting,
   deadline: Time? = none,
+  motion: Motion = Motion {},
 }
 
 type Contest<Name: Owned + Copy + Equal, State: Owned + Copy> {
@@ -55,6 +56,19 @@ fn Attempt.is_ahead_of(self, claimant: Attempt<Name, State>) -> Bool {
   if @stage == :over or not share_a_press(@touches, claimant.touches) { return false }
   if @touches.size != claimant.touches.size { return @touches.size > claimant.touches.size }
   @stage == :waiting or @id < claimant.id
+}
+
+fn Attempt.add_touch(edit self, touch: Touch) {
+  @touches.push(touch)
+  @motion = if @stage == :running { Motion { ..@motion, last_spread: 0.0 } } else { Motion {} }
+}
+
+fn Attempt.move_touch(edit self, place: Size, position: Point, stays_down: Bool) -> Touch {
+  before = positions_down(@touches)
+  @touches[place].position = position
+  @motion.add(before, positions_down(@touches))
+  @touches[place].is_down = stays_down
+  @touches[place]
 }
 
 fn Attempt.set_timer(edit self, timer: Timer, now: Time) {
@@ -134,7 +148,7 @@ fn Contest.offer(
 // A gesture shares no press, so it wins one outright by taking it.
 fn Contest.join(edit self, at: Size, touch: Touch) {
   if @attempts[at].stage == :running { @put_out_rivals(at, [touch]) }
-  @attempts[at].touches.push(touch)
+  @attempts[at].add_touch(touch)
 }
 
 // Moves a pointer, and lifts it there unless it stays down.
@@ -149,8 +163,7 @@ fn Contest.move(
     edit attempt = @attempts[at]
     if attempt.stage == :over { continue }
     place = attempt.find_down(pointer) else continue
-    touch = Touch { ..attempt.touches[place], position, is_down: stays_down }
-    attempt.touches[place] = touch
+    touch = attempt.move_touch(place, position, stays_down)
     reply = @ask(at, if stays_down { :moved(touch) } else { :lifted(touch) }, step)
     @apply(at, reply)
   }
@@ -254,6 +267,7 @@ fn Contest.stop(edit self, at: Size, ending: Phase) {
 }
 
 fn Contest.report(edit self, at: Size, phase: Phase) {
+  change = replace(edit @attempts[at].motion.unreported, Transform {})
   attempt = @attempts[at]
   @reports.push(Report {
     gesture: attempt.id,
@@ -262,5 +276,8 @@ fn Contest.report(edit self, at: Size, phase: Phase) {
     time: @now,
     touches: attempt.touches,
     state: attempt.recogniser.custom_state(),
+    position: position_of(attempt.touches),
+    total: attempt.motion.total,
+    change,
   })
 }

@@ -5,7 +5,7 @@
 
 pub module
 
-part turns, contest
+part turns, contest, motion
 
 import vectors { Vec2 }
 
@@ -43,6 +43,14 @@ pub data Report<Name: Owned + Copy + Equal, State: Owned + Copy> {
   time: Time,
   touches: List<Touch>,  // The presses that the gesture holds, oldest first.
   state: State?,         // A custom recogniser's state.
+
+  // The centre of its pointers that are down, or of all of them once they've lifted.
+  position: Point,
+
+  // What carries things that were under the pointers to where the pointers are now. `total` counts
+  // from the last press before the gesture began, and `change` from the gesture's previous report.
+  total: Transform,
+  change: Transform,
 }
 
 // Why an event was refused.

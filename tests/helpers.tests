@@ -24,6 +24,8 @@ pub fn pair(decisions: [Decision]) -> Contestant<Text, Script> {
 
 pub const origin = Point { x: 0.0, y: 0.0 }
 
+pub fn at(x: Int, y: Int) -> Point { Point { x: F64(x), y: F64(y) } }
+
 // Describes each report as its time in ms, name, phase and pointers, as in "20 pan began [1]".
 pub fn describe(reports: [Report<Text, Script>]) -> List<Text> {
   reports.map(report => {

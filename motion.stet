@@ -1,0 +1,65 @@
+// Works out how a gesture's pointers have moved and spread.
+
+part of gestures
+
+// Scales about the origin, and then shifts. For one pointer, the scale is 1 and the offset is how
+// far it moved.
+pub data Transform { scale: F64 = 1.0, offset: Point = Point { x: 0.0, y: 0.0 } }
+
+pub fn Transform.apply(self, point: Point) -> Point { point.scale(@scale) + @offset }
+
+// This transform, followed by `next`.
+pub fn Transform.then(self, next: Transform) -> Transform {
+  Transform { scale: @scale * next.scale, offset: next.apply(@offset) }
+}
+
+// How far the pointer is from where it landed.
+pub fn Touch.travel(self) -> Point { @position - @start }
+
+type Motion {
+  total: Transform = Transform {},
+  unreported: Transform = Transform {},
+
+  // The pointers' last spread that wasn't 0, so that they can meet and part without losing the
+  // scale. It's 0 if they haven't had one.
+  last_spread: F64 = 0.0,
+}
+
+// Adds the movement of the same pointers from one set of positions to another. Since both sets are
+// of the same pointers, nothing jumps when one lands or lifts.
+fn Motion.add(edit self, before: [Point], after: [Point]) {
+  spread_before = spread(before)
+  spread_after = spread(after)
+  if spread_before > 0.0 { @last_spread = spread_before }
+  scale = if @last_spread > 0.0 and spread_after > 0.0 { spread_after / @last_spread } else { 1.0 }
+
+  change = Transform { scale, offset: centre(after) - centre(before).scale(scale) }
+  @total = @total.then(change)
+  @unreported = @unreported.then(change)
+}
+
+fn positions_down(touches: [Touch]) -> List<Point> {
+  touches.filter(touch => touch.is_down).map(touch => touch.position)
+}
+
+// The centre of the pointers that are down, or of all of them once they've all lifted.
+fn position_of(touches: [Touch]) -> Point {
+  down = positions_down(touches)
+  if down.is_empty() { centre(touches.map(touch => touch.position)) } else { centre(down) }
+}
+
+fn centre(points: [Point]) -> Point {
+  // Measuring from the first point makes the centre of equal points exact, and so their spread 0.
+  first = points.first() else panic("an attempt that moves or is reported has a press")
+  var sum = Point { x: 0.0, y: 0.0 }
+  for point in points { sum += point - first }
+  first + sum.scale(1.0 / F64(points.size))
+}
+
+// The points' mean distance from their centre.
+fn spread(points: [Point]) -> F64 {
+  middle = centre(points)
+  var sum = 0.0
+  for point in points { sum += (point - middle).length() }
+  sum / F64(points.size)
+}
