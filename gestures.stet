@@ -5,7 +5,7 @@
 
 pub module
 
-part turns, contest, motion
+part turns, built_in, contest, motion
 
 import vectors { Vec2 }
 
@@ -23,12 +23,12 @@ pub type PressId = distinct Int
 pub type GestureId = distinct Int
 
 // A recogniser that contests a press, under a name that its gestures are reported by.
-pub data Contestant<Name: Owned + Copy + Equal, State: Owned + Copy> {
+pub data Contestant<Name: Owned + Copy + Equal, State: Owned + Copy = NoCustom> {
   name: Name,
   recogniser: Recogniser<State>,
 }
 
-pub type Event<Name: Owned + Copy + Equal, State: Owned + Copy> =
+pub type Event<Name: Owned + Copy + Equal, State: Owned + Copy = NoCustom> =
   | press(PointerId, Point, List<Contestant<Name, State>>)
   | move(PointerId, Point)
   | lift(PointerId, Point)
@@ -36,7 +36,7 @@ pub type Event<Name: Owned + Copy + Equal, State: Owned + Copy> =
 
 pub type Phase = began | moved | ended | cancelled
 
-pub data Report<Name: Owned + Copy + Equal, State: Owned + Copy> {
+pub data Report<Name: Owned + Copy + Equal, State: Owned + Copy = NoCustom> {
   gesture: GestureId,
   name: Name,
   phase: Phase,
@@ -67,7 +67,9 @@ Refusal is Shown {
 }
 
 // Name identifies a recogniser, and State is the state of the caller's own recognisers.
-pub type Arena<Name: Owned + Copy + Equal, State: Owned + Copy> { contest: Contest<Name, State> }
+pub type Arena<Name: Owned + Copy + Equal, State: Owned + Copy = NoCustom> {
+  contest: Contest<Name, State>,
+}
 
 pub fn Arena.new() -> Arena<Name, State> { Arena { contest: Contest {} } }
 

@@ -2,7 +2,10 @@
 
 part of gestures
 
-pub type Recogniser<State: Owned + Copy> = custom(Custom<State>)
+pub type Recogniser<State: Owned + Copy = NoCustom> =
+  | hold(Hold)
+  | drag(Drag)
+  | custom(Custom<State>)
 
 // A recogniser of the caller's own. Each attempt starts with a copy of `state`, which the step
 // function is given on each of that attempt's turns.
@@ -15,6 +18,11 @@ pub data Custom<State: Owned + Copy> {
 }
 
 pub type PressCount = Int where it >= 1
+
+// The state type and the step function for an arena that only has built-in recognisers.
+pub data NoCustom {}
+
+pub fn no_custom(edit _state: NoCustom, _turn: Turn) -> Reply { Reply { decision: :withdraw } }
 
 // One press of a pointer, from when it landed.
 pub data Touch {
@@ -59,6 +67,8 @@ pub data Reply { decision: Decision, timer: Timer = :keep }
 
 fn Recogniser.reply(edit self, turn: Turn, step: pure fn(edit State, Turn) -> Reply) -> Reply {
   match edit self {
+    :hold(hold) => hold.reply(turn)
+    :drag(drag) => drag.reply(turn)
     :custom(custom) => step(edit custom.state, turn)
   }
 }
@@ -69,6 +79,7 @@ fn Recogniser.custom_state(self) -> State? {
 
 fn Recogniser.max_presses(self) -> PressCount {
   match self {
+    :hold(_) | :drag(_) => 1
     :custom(custom) => custom.max_presses
   }
 }
