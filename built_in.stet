@@ -8,6 +8,38 @@ pub type Distance = F64 where it >= 0.0
 // How far a finger may wander and still count as staying in place.
 const default_slop = 8.0
 
+// One or more short presses in a row, in one place. It begins and ends together, after the last
+// lift. Its claim is deferred, so a tap waits to see whether a rival double tap comes off.
+pub data Tap {
+  count: PressCount = 1,
+  slop: Distance = default_slop,
+  max_duration: Delay = 500ms,      // Each press has to be shorter than this.
+  max_gap: Delay = 300ms,           // And each wait from a lift to the next press, than this.
+  max_separation: Distance = 40.0,  // How far a later press may land from the first.
+}
+
+fn Tap.reply(self, turn: Turn) -> Reply {
+  match turn.cause {
+    :pressed(touch) if not @is_next_in_row(touch, turn.touches) => Reply {
+      decision: :release(touch.press),
+    }
+    :pressed(_) => Reply { decision: :wait, timer: :start(@max_duration) }
+    :moved(touch) | :lifted(touch) if touch.travel().length() > @slop => Reply {
+      decision: :withdraw,
+    }
+    :moved(_) => Reply { decision: :wait }
+    :lifted(_) if turn.touches.size < @count => Reply { decision: :wait, timer: :start(@max_gap) }
+    :lifted(_) => Reply { decision: :defer, timer: :stop }
+    :deadline => Reply { decision: :withdraw }
+  }
+}
+
+// Whether a new press, the last of `touches`, carries on the row and isn't another finger's tap.
+fn Tap.is_next_in_row(self, touch: Touch, touches: [Touch]) -> Bool {
+  touches.count(each => each.is_down) == 1
+    and (touch.start - touches[0].start).length() <= @max_separation
+}
+
 // Begins once a pointer has stayed in place for `delay`, and follows it until it lifts.
 pub data Hold { delay: Delay = 500ms, slop: Distance = default_slop }
 

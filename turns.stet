@@ -3,6 +3,7 @@
 part of gestures
 
 pub type Recogniser<State: Owned + Copy = NoCustom> =
+  | tap(Tap)
   | hold(Hold)
   | drag(Drag)
   | custom(Custom<State>)
@@ -67,6 +68,7 @@ pub data Reply { decision: Decision, timer: Timer = :keep }
 
 fn Recogniser.reply(edit self, turn: Turn, step: pure fn(edit State, Turn) -> Reply) -> Reply {
   match edit self {
+    :tap(tap) => tap.reply(turn)
     :hold(hold) => hold.reply(turn)
     :drag(drag) => drag.reply(turn)
     :custom(custom) => step(edit custom.state, turn)
@@ -79,6 +81,7 @@ fn Recogniser.custom_state(self) -> State? {
 
 fn Recogniser.max_presses(self) -> PressCount {
   match self {
+    :tap(tap) => tap.count
     :hold(_) | :drag(_) => 1
     :custom(custom) => custom.max_presses
   }

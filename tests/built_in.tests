@@ -1,5 +1,5 @@
 // The built-in recognisers, alone and against each other.
-import gestures { Contestant, Drag, Hold, Recogniser }
+import gestures { Contestant, Drag, Hold, Point, Recogniser, Tap, Time }
 import ./helpers { Screen, Script, at, origin }
 
 fn named(name: Str, take recogniser: Recogniser<Script>) -> Contestant<Text, Script> {
@@ -8,6 +8,20 @@ fn named(name: Str, take recogniser: Recogniser<Script>) -> Contestant<Text, Scr
 
 const hold = named("hold", :hold(Hold {}))
 const drag = named("drag", :drag(Drag {}))
+const tap = named("tap", :tap(Tap {}))
+const double = named("double", :tap(Tap { count: 2 }))
+const triple = named("triple", :tap(Tap { count: 3 }))
+
+// Presses pointer 1, and lifts it 50 ms later.
+fn Screen.tap(
+  edit self,
+  time: Time,
+  position: Point,
+  contestants: [Contestant<Text, Script>],
+) -> List<Text> {
+  pressed = @feed(time, :press(1, position, contestants))
+  pressed + @feed(time + 50ms, :lift(1, position))
+}
 
 test "a finger that stays within the slop is a hold, which may then move" {
   var screen = Screen {}
@@ -66,4 +80,76 @@ test "an arena needs no custom state" {
   contestant = Contestant { name: 7, recogniser: :hold(Hold {}) }
   _ = arena.feed(0ms, :press(1, origin, [contestant]), gestures.no_custom)
   expect arena.advance(1s, gestures.no_custom).map(report => report.name) == [7]
+}
+
+test "a tap is reported as its finger lifts" {
+  var screen = Screen {}
+  expect screen.tap(0ms, origin, [tap, hold, drag]) == ["50 tap began [1]", "50 tap ended [1]"]
+  expect screen.arena.is_idle()
+}
+
+test "a press that's too long or strays is no tap" {
+  var screen = Screen {}
+  for pointer in 1..=4 { _ = screen.feed(0ms, :press(pointer, origin, [tap])) }
+  expect screen.feed(10ms, :move(1, at(9, 0))) == [] and screen.feed(20ms, :lift(1, origin)) == []
+  expect screen.feed(30ms, :lift(2, at(9, 0))) == []
+  expect screen.feed(499ms, :lift(3, at(8, 0))) == ["499 tap began [3]", "499 tap ended [3]"]
+  expect screen.feed(500ms, :lift(4, origin)) == []
+}
+
+test "a double tap beats its two taps, whichever is listed first" {
+  contestants = each([tap, double], [double, tap])
+  var screen = Screen {}
+  expect screen.tap(0ms, origin, contestants) == []
+  expect screen.tap(349ms, at(40, 0), contestants)
+    == ["399 double began [1, 1]", "399 double ended [1, 1]"]
+
+  expect screen.arena.is_idle()
+}
+
+test "a tap is reported once it's too late for a double tap" {
+  var screen = Screen {}
+  _ = screen.tap(0ms, origin, [tap, double])
+  expect screen.tap(350ms, origin, [tap, double]) == ["350 tap began [1]", "350 tap ended [1]"]
+  expect screen.advance(1s) == ["700 tap began [1]", "700 tap ended [1]"]
+}
+
+test "a tap far from the last one can start its own double tap" {
+  var screen = Screen {}
+  _ = screen.tap(0ms, origin, [tap, double])
+  expect screen.tap(100ms, at(41, 0), [tap, double]) == []
+  expect screen.tap(200ms, at(41, 0), [tap, double])
+    == ["250 double began [1, 1]", "250 double ended [1, 1]"]
+
+  expect screen.advance(1s) == ["350 tap began [1]", "350 tap ended [1]"]
+}
+
+test "fingers that are down together are no double tap" {
+  var screen = Screen {}
+  for pointer in [1, 2] { _ = screen.feed(0ms, :press(pointer, origin, [double])) }
+  expect screen.feed(50ms, :lift(1, origin)) == [] and screen.feed(50ms, :lift(2, origin)) == []
+  expect screen.advance(1s) == []
+}
+
+test "the longest row of taps wins" {
+  (count, expected) = each(
+    (1, "350 tap began [1]"),
+    (2, "450 double began [1, 1]"),
+    (3, "250 triple began [1, 1, 1]"),
+  )
+  var screen = Screen {}, reports = List<Text>()
+  for n in 0..count {
+    reports.append(screen.tap(100ms * n, origin, [tap, double, triple]))
+  }
+
+  reports.append(screen.advance(1s))
+  expect reports == [expected, expected.replace("began", "ended")]
+}
+
+test "a tap isn't lost when the next press turns into a drag" {
+  var screen = Screen {}
+  _ = screen.tap(0ms, origin, [tap, double, drag])
+  _ = screen.feed(100ms, :press(1, origin, [tap, double, drag]))
+  expect screen.feed(110ms, :move(1, at(20, 0)))
+    == ["110 drag began [1]", "110 tap began [1]", "110 tap ended [1]"]
 }
