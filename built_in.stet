@@ -71,3 +71,27 @@ fn Drag.reply(self, turn: Turn) -> Reply {
   has_left = turn.touches.any(touch => @axis.measure(touch.travel()) > @slop)
   Reply { decision: if has_left { :claim } else { :wait } }
 }
+
+// Follows any number of pointers, which may come and go, until fewer than `min_pointers` are down.
+// With a minimum of 1 it pans and zooms as one gesture, which a drag and a pinch can't do together,
+// since a drag never gives up a press that it has won.
+//
+// It begins when it has enough pointers and one of them is more than `slop` from where it landed.
+// Once it has two or more, it needn't wait for that unless a rival holds as many.
+pub data Pinch { min_pointers: PressCount = 2, slop: Distance = default_slop }
+
+fn Pinch.reply(self, turn: Turn) -> Reply {
+  has_enough = turn.touches.size >= @min_pointers
+  has_left = turn.touches.any(touch => touch.travel().length() > @slop)
+  is_pinching = turn.has_begun or (has_enough and has_left)
+
+  decision: Decision = match turn.cause {
+    :lifted(_) if is_pinching and turn.touches.size == @min_pointers => :finish
+    :lifted(touch) => :release(touch.press)
+    _ if is_pinching => :claim
+    _ if has_enough and turn.touches.size >= 2 => :defer
+    else => :wait
+  }
+
+  Reply { decision }
+}

@@ -239,8 +239,12 @@ fn Contest.release(edit self, at: Size, press: PressId) {
   // The last press stays in the list, so that the gesture's ending says where it was.
   if @attempts[at].touches.all(touch => touch.press == press) {
     @stop(at, :ended)
-  } else {
-    @attempts[at].touches.retain(touch => touch.press != press)
+  } else if holds(@attempts[at].touches, press) {
+    edit attempt = @attempts[at]
+    attempt.touches.retain(touch => touch.press != press)
+
+    // The claim was for all of the presses, so it mustn't be granted for those that are left.
+    if attempt.stage == :deferred { attempt.stage = :waiting }
   }
 }
 

@@ -6,6 +6,7 @@ pub type Recogniser<State: Owned + Copy = NoCustom> =
   | tap(Tap)
   | hold(Hold)
   | drag(Drag)
+  | pinch(Pinch)
   | custom(Custom<State>)
 
 // A recogniser of the caller's own. Each attempt starts with a copy of `state`, which the step
@@ -49,11 +50,11 @@ pub data Turn {
 // it holds more presses, or as many and is still undecided. Of equal deferred claims, the oldest
 // wins.
 pub type Decision =
-  | wait              // Carry on.
-  | withdraw          // Give up. If the gesture has begun, it's cancelled.
-  | claim             // Win the presses and begin the gesture, or carry on if it has begun.
-  | defer             // Claim once no rival is ahead, unless a later `wait` takes it back.
-  | finish            // Claim, and then end the gesture.
+  | wait  // Carry on.
+  | withdraw  // Give up. If the gesture has begun, it's cancelled.
+  | claim  // Win the presses and begin the gesture, or carry on if it has begun.
+  | defer  // Claim once no rival is ahead. Waiting, or releasing a held press, undoes it.
+  | finish  // Claim, and then end the gesture.
   | release(PressId)  // Carry on without this press. If it's the only one, the attempt is over.
 
 // A delay is never 0, so that a recogniser can't keep the clock from moving on.
@@ -71,6 +72,7 @@ fn Recogniser.reply(edit self, turn: Turn, step: pure fn(edit State, Turn) -> Re
     :tap(tap) => tap.reply(turn)
     :hold(hold) => hold.reply(turn)
     :drag(drag) => drag.reply(turn)
+    :pinch(pinch) => pinch.reply(turn)
     :custom(custom) => step(edit custom.state, turn)
   }
 }
@@ -83,6 +85,7 @@ fn Recogniser.max_presses(self) -> PressCount {
   match self {
     :tap(tap) => tap.count
     :hold(_) | :drag(_) => 1
+    :pinch(_) => Int.max_value()
     :custom(custom) => custom.max_presses
   }
 }

@@ -1,6 +1,6 @@
 // The built-in recognisers, alone and against each other.
-import gestures { Contestant, Drag, Hold, Point, Recogniser, Tap, Time }
-import ./helpers { Screen, Script, at, origin }
+import gestures { Contestant, Drag, Hold, Pinch, Point, Recogniser, Tap, Time }
+import ./helpers { Screen, Script, at, origin, pair }
 
 fn named(name: Str, take recogniser: Recogniser<Script>) -> Contestant<Text, Script> {
   Contestant { name, recogniser }
@@ -11,6 +11,8 @@ const drag = named("drag", :drag(Drag {}))
 const tap = named("tap", :tap(Tap {}))
 const double = named("double", :tap(Tap { count: 2 }))
 const triple = named("triple", :tap(Tap { count: 3 }))
+const pinch = named("pinch", :pinch(Pinch {}))
+const pan_zoom = named("map", :pinch(Pinch { min_pointers: 1 }))
 
 // Presses pointer 1, and lifts it 50 ms later.
 fn Screen.tap(
@@ -152,4 +154,62 @@ test "a tap isn't lost when the next press turns into a drag" {
   _ = screen.feed(100ms, :press(1, origin, [tap, double, drag]))
   expect screen.feed(110ms, :move(1, at(20, 0)))
     == ["110 drag began [1]", "110 tap began [1]", "110 tap ended [1]"]
+}
+
+test "a second finger makes a pinch, which lasts while two are down" {
+  contestants = each([tap, hold, drag, pinch], [pinch, drag, hold, tap])
+  var screen = Screen {}
+  expect screen.feed(0ms, :press(1, origin, contestants)) == []
+  expect screen.feed(20ms, :press(2, at(90, 0), contestants)) == ["20 pinch began [1, 2]"]
+  expect screen.feed(900ms, :move(1, at(-20, 0))) == ["900 pinch moved [1, 2]"]
+  expect screen.feed(910ms, :press(3, at(0, 90), contestants)) == ["910 pinch moved [1, 2, 3]"]
+  expect screen.feed(920ms, :lift(1, at(-20, 0))) == ["920 pinch moved [2, 3]"]
+  expect screen.feed(930ms, :lift(2, at(90, 0))) == ["930 pinch ended [2, 3]"]
+  expect screen.arena.is_idle()
+}
+
+test "one finger is no pinch, and doesn't hold up a tap" {
+  var screen = Screen {}
+  expect screen.tap(0ms, origin, [each(pinch, pan_zoom), tap])
+    == ["50 tap began [1]", "50 tap ended [1]"]
+
+  _ = screen.feed(100ms, :press(1, origin, [pinch]))
+  expect screen.feed(110ms, :move(1, at(90, 0))) == []
+  expect screen.feed(120ms, :lift(1, at(90, 0))) == [] and screen.arena.is_idle()
+}
+
+test "a pinch can't take a finger that's dragging" {
+  var screen = Screen {}
+  _ = screen.feed(0ms, :press(1, origin, [pinch, drag]))
+  expect screen.feed(10ms, :move(1, at(20, 0))) == ["10 drag began [1]"]
+  expect screen.feed(20ms, :press(2, at(90, 0), [pinch, drag])) == []
+  expect screen.feed(30ms, :move(2, at(120, 0))) == ["30 drag began [2]"]
+}
+
+test "a pinch from one finger pans, zooms and pans again" {
+  var screen = Screen {}
+  _ = screen.feed(0ms, :press(1, origin, [tap, pan_zoom]))
+  expect screen.feed(5ms, :move(1, at(8, 0))) == []
+  expect screen.feed(10ms, :move(1, at(9, 0))) == ["10 map began [1]"]
+  expect screen.feed(20ms, :press(2, at(90, 0), [tap, pan_zoom])) == ["20 map moved [1, 2]"]
+  expect screen.feed(30ms, :lift(1, at(9, 0))) == ["30 map moved [2]"]
+  expect screen.feed(40ms, :lift(2, at(90, 0))) == ["40 map ended [2]"]
+}
+
+test "against another two-finger recogniser, a pinch has to move" {
+  var screen = Screen {}
+  for pointer in [1, 2] {
+    expect screen.feed(0ms, :press(pointer, origin, [pinch, pair([])])) == []
+  }
+
+  expect screen.feed(10ms, :move(2, at(8, 0))) == []
+  expect screen.feed(20ms, :move(2, at(9, 0))) == ["20 pinch began [1, 2]"]
+}
+
+test "a pinch that loses a finger while it waits for a rival doesn't begin with the other" {
+  var screen = Screen {}
+  contestants = [pinch, pair([:wait, :wait, :withdraw])]
+  for pointer in [1, 2] { _ = screen.feed(0ms, :press(pointer, origin, contestants)) }
+  expect screen.feed(10ms, :lift(2, origin)) == []
+  expect screen.feed(20ms, :press(3, origin, [pinch])) == ["20 pinch began [1, 3]"]
 }
