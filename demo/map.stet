@@ -1,0 +1,88 @@
+// A map viewer. One finger pans, two zoom, a tap selects, a double tap zooms in and a hold drops a
+// pin. The pointer events are recorded ones.
+import gestures {
+  Arena, Contestant, Event, Hold, Pinch, Point, Report, Tap, Time, Transform, no_custom,
+}
+
+type Action = select | zoom_in | drop_pin | pan_zoom
+
+const contestants: List<Contestant<Action>> = [
+  Contestant { name: :select, recogniser: :tap(Tap {}) },
+  Contestant { name: :zoom_in, recogniser: :tap(Tap { count: 2 }) },
+  Contestant { name: :drop_pin, recogniser: :hold(Hold {}) },
+  Contestant { name: :pan_zoom, recogniser: :pinch(Pinch { min_pointers: 1 }) },
+]
+
+// The view takes a point on the map to its place on the screen.
+type Viewer { arena: Arena<Action> = Arena.new(), view: Transform = Transform {} }
+
+fn Viewer.on_pointer(edit self, time: Time, event: Event<Action>) {
+  // An event can arrive just after a frame has fired a later deadline. It's better handled late
+  // than refused.
+  for report in @arena.feed(max(time, @arena.now()), event, no_custom) { @act(report) }
+}
+
+fn Viewer.on_frame(edit self, time: Time) {
+  for report in @arena.advance(time, no_custom) { @act(report) }
+}
+
+fn Viewer.act(edit self, report: Report<Action>) {
+  match report.name {
+    :select => if report.phase == :ended { say(report, "select {@place(report.position)}") }
+    :drop_pin => if report.phase == :began { say(report, "pin {@place(report.position)}") }
+    :zoom_in => if report.phase == :ended {
+      @view = @view.then(Transform { scale: 2.0, offset: report.position.scale(-1.0) })
+      say(report, "zoom in to {@view.scale}x")
+    }
+    :pan_zoom => {
+      @view = @view.then(report.change)
+      say(report, "view {report.phase.name}: {@view.scale}x, corner at {@place(at(0, 0))}")
+    }
+  }
+}
+
+// What's on the map at a point of the screen.
+fn Viewer.place(self, on_screen: Point) -> Text {
+  on_map = (on_screen - @view.offset).scale(1.0 / @view.scale)
+  "({on_map.x}, {on_map.y})"
+}
+
+fn say(report: Report<Action>, text: Str) { Console.print("{report.time.ms()} ms: {text}") }
+
+fn at(x: Int, y: Int) -> Point { Point { x: F64(x), y: F64(y) } }
+
+fn main() {
+  recording: List<(Time, Event<Action>)> = [
+    // A tap.
+    (0ms, :press(1, at(50, 50), contestants)),
+    (60ms, :lift(1, at(51, 50))),
+
+    // A pan, which a second finger turns into a zoom.
+    (1000ms, :press(1, at(200, 100), contestants)),
+    (1050ms, :move(1, at(100, 100))),
+    (1100ms, :press(2, at(200, 100), contestants)),
+    (1150ms, :move(2, at(300, 100))),
+    (1200ms, :lift(2, at(300, 100))),
+    (1250ms, :lift(1, at(100, 100))),
+
+    // A double tap.
+    (2000ms, :press(1, at(100, 100), contestants)),
+    (2050ms, :lift(1, at(100, 100))),
+    (2150ms, :press(1, at(100, 100), contestants)),
+    (2200ms, :lift(1, at(100, 100))),
+
+    // A hold.
+    (3000ms, :press(1, at(140, 100), contestants)),
+    (4000ms, :lift(1, at(140, 100))),
+  ]
+
+  var viewer = Viewer {}, frame = 0ms
+  for (time, event) in recording {
+    while frame <= time {
+      viewer.on_frame(frame)
+      frame += 16ms
+    }
+
+    viewer.on_pointer(time, event)
+  }
+}
