@@ -5,19 +5,6 @@
 
 part of gestures
 
-type Stage = waiting | deferred | running | over
-
-// One recogniser's try at one gesture.
-type Attempt<Name: Owned + Copy + Equal, State: Owned + Copy> {
-  id: GestureId,
-  name: Name,
-  recogniser: Recogniser<State>,
-  touches: List<Touch> = [],
-  stage: Stage = :waiting,
-  deadline: Time? = none,
-  motion: Motion = Motion {},
-}
-
 type Contest<Name: Owned + Copy + Equal, State: Owned + Copy> {
   attempts: List<Attempt<Name, State>> = [],  // Oldest first, which is the order of their turns.
   reports: List<Report<Name, State>> = [],    // Those of this round.
@@ -30,55 +17,6 @@ type Contest<Name: Owned + Copy + Equal, State: Owned + Copy> {
 type Entry = declined | contested | won
 
 const earliest_time = Duration.from_ms(Int.min_value())
-
-fn holds(touches: [Touch], press: PressId) -> Bool { touches.any(touch => touch.press == press) }
-
-fn share_a_press(ours: [Touch], theirs: [Touch]) -> Bool {
-  ours.any(touch => holds(theirs, touch.press))
-}
-
-// Where the press that this pointer is making now is in `touches`.
-fn Attempt.find_down(self, pointer: PointerId) -> Size? {
-  @touches.find_where(touch => touch.is_down and touch.pointer == pointer)
-}
-
-fn Attempt.has_room(self) -> Bool {
-  @stage != :over and @touches.size < @recogniser.max_presses()
-}
-
-// Whether something is still to come that will give the attempt a turn.
-fn Attempt.expects_a_turn(self) -> Bool {
-  @deadline is not none or @touches.any(touch => touch.is_down)
-}
-
-// Deferred claims are in one strict order, so they can't wait for each other in a circle.
-fn Attempt.is_ahead_of(self, claimant: Attempt<Name, State>) -> Bool {
-  if @stage == :over or not share_a_press(@touches, claimant.touches) { return false }
-  if @touches.size != claimant.touches.size { return @touches.size > claimant.touches.size }
-  @stage == :waiting or @id < claimant.id
-}
-
-fn Attempt.add_touch(edit self, touch: Touch) {
-  @touches.push(touch)
-  @motion = if @stage == :running { Motion { ..@motion, last_spread: 0.0 } } else { Motion {} }
-}
-
-fn Attempt.move_touch(edit self, place: Size, position: Point, stays_down: Bool) -> Touch {
-  before = positions_down(@touches)
-  @touches[place].position = position
-  @motion.add(before, positions_down(@touches))
-  @touches[place].is_down = stays_down
-  @touches[place]
-}
-
-fn Attempt.set_timer(edit self, timer: Timer, now: Time) {
-  match timer {
-    :keep => {}
-    :stop => @deadline = none
-    // At the very end of Duration's range, there's no later time for a deadline to fire at.
-    :start(delay) => @deadline = if now + delay > now { now + delay } else { none }
-  }
-}
 
 fn Contest.press(
   edit self,
@@ -147,7 +85,7 @@ fn Contest.offer(
 
 // A gesture shares no press, so it wins one outright by taking it.
 fn Contest.join(edit self, at: Size, touch: Touch) {
-  if @attempts[at].stage == :running { @put_out_rivals(at, [touch]) }
+  if @attempts[at].stage == :running { put_out_rivals(edit @attempts, at, [touch]) }
   @attempts[at].add_touch(touch)
 }
 
@@ -164,7 +102,7 @@ fn Contest.move(
     if attempt.stage == :over { continue }
     place = attempt.find_down(pointer) else continue
     touch = attempt.move_touch(place, position, stays_down)
-    reply = @ask(at, if stays_down { :moved(touch) } else { :lifted(touch) }, step)
+    reply = attempt.ask(@now, if stays_down { :moved(touch) } else { :lifted(touch) }, step)
     @apply(at, reply)
   }
 }
@@ -176,7 +114,7 @@ fn Contest.fire(edit self, deadline: Time, step: pure fn(edit State, Turn) -> Re
 
   @now = deadline
   @attempts[at].deadline = none
-  reply = @ask(at, :deadline, step)
+  reply = @attempts[at].ask(@now, :deadline, step)
   @apply(at, reply)
 }
 
@@ -204,17 +142,6 @@ fn Contest.is_unopposed(self, claimant: Attempt<Name, State>) -> Bool {
   claimant.stage == :deferred and not @attempts.any(rival => rival.is_ahead_of(claimant))
 }
 
-fn Contest.ask(
-  edit self,
-  at: Size,
-  cause: Cause,
-  step: pure fn(edit State, Turn) -> Reply,
-) -> Reply {
-  edit attempt = @attempts[at]
-  turn = Turn { time: @now, cause, touches: attempt.touches, has_begun: attempt.stage == :running }
-  attempt.recogniser.reply(turn, step)
-}
-
 fn Contest.apply(edit self, at: Size, reply: Reply) {
   @attempts[at].set_timer(reply.timer, @now)
   had_begun = @attempts[at].stage == :running
@@ -232,7 +159,9 @@ fn Contest.apply(edit self, at: Size, reply: Reply) {
 
   // A deferred claim needs no more turns, since it's only waiting for its rivals.
   if @attempts[at].stage != :deferred and not @attempts[at].expects_a_turn() { @stop(at, :ended) }
-  if had_begun and @attempts[at].stage == :running { @report(at, :moved) }
+  if had_begun and @attempts[at].stage == :running {
+    @reports.push(@attempts[at].report(:moved, @now))
+  }
 }
 
 fn Contest.release(edit self, at: Size, press: PressId) {
@@ -251,37 +180,25 @@ fn Contest.release(edit self, at: Size, press: PressId) {
 // Gives an attempt all of its presses, unless it has won them already.
 fn Contest.begin(edit self, at: Size) {
   if @attempts[at].stage == :running { return }
-  @put_out_rivals(at, @attempts[at].touches)
+  put_out_rivals(edit @attempts, at, @attempts[at].touches)
   @attempts[at].stage = :running
-  @report(at, :began)
-}
-
-// A rival that loses one press loses them all, so it can never win just a part of what it
-// contested.
-fn Contest.put_out_rivals(edit self, winner: Size, won: [Touch]) {
-  for at, edit attempt in @attempts {
-    if at != winner and share_a_press(won, attempt.touches) { attempt.stage = :over }
-  }
+  @reports.push(@attempts[at].report(:began, @now))
 }
 
 // Ends an attempt. That's only reported if it had become a gesture.
 fn Contest.stop(edit self, at: Size, ending: Phase) {
-  if @attempts[at].stage == :running { @report(at, ending) }
+  if @attempts[at].stage == :running { @reports.push(@attempts[at].report(ending, @now)) }
   @attempts[at].stage = :over
 }
 
-fn Contest.report(edit self, at: Size, phase: Phase) {
-  change = replace(edit @attempts[at].motion.unreported, Transform {})
-  attempt = @attempts[at]
-  @reports.push(Report {
-    gesture: attempt.id,
-    name: attempt.name,
-    phase,
-    time: @now,
-    touches: attempt.touches,
-    state: attempt.recogniser.custom_state(),
-    position: position_of(attempt.touches),
-    total: attempt.motion.total,
-    change,
-  })
+// A rival that loses one press loses them all, so it can never win just a part of what it
+// contested.
+fn put_out_rivals<Name: Owned + Copy + Equal, State: Owned + Copy>(
+  edit attempts: [Attempt<Name, State>],
+  winner: Size,
+  won: [Touch],
+) {
+  for at, edit attempt in attempts {
+    if at != winner and share_a_press(won, attempt.touches) { attempt.stage = :over }
+  }
 }

@@ -5,7 +5,7 @@
 
 pub module
 
-part turns, built_in, contest, motion
+part turns, built_in, attempt, contest, motion
 
 import vectors { Vec2 }
 

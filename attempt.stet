@@ -1,0 +1,87 @@
+// One recogniser's try at one gesture.
+
+part of gestures
+
+type Stage = waiting | deferred | running | over
+
+type Attempt<Name: Owned + Copy + Equal, State: Owned + Copy> {
+  id: GestureId,
+  name: Name,
+  recogniser: Recogniser<State>,
+  touches: List<Touch> = [],
+  stage: Stage = :waiting,
+  deadline: Time? = none,
+  motion: Motion = Motion {},
+}
+
+fn holds(touches: [Touch], press: PressId) -> Bool { touches.any(touch => touch.press == press) }
+
+fn share_a_press(ours: [Touch], theirs: [Touch]) -> Bool {
+  ours.any(touch => holds(theirs, touch.press))
+}
+
+// Where the press that this pointer is making now is in `touches`.
+fn Attempt.find_down(self, pointer: PointerId) -> Size? {
+  @touches.find_where(touch => touch.is_down and touch.pointer == pointer)
+}
+
+fn Attempt.has_room(self) -> Bool {
+  @stage != :over and @touches.size < @recogniser.max_presses()
+}
+
+// Whether something is still to come that will give the attempt a turn.
+fn Attempt.expects_a_turn(self) -> Bool {
+  @deadline is not none or @touches.any(touch => touch.is_down)
+}
+
+// Deferred claims are in one strict order, so they can't wait for each other in a circle.
+fn Attempt.is_ahead_of(self, claimant: Attempt<Name, State>) -> Bool {
+  if @stage == :over or not share_a_press(@touches, claimant.touches) { return false }
+  if @touches.size != claimant.touches.size { return @touches.size > claimant.touches.size }
+  @stage == :waiting or @id < claimant.id
+}
+
+fn Attempt.add_touch(edit self, touch: Touch) {
+  @touches.push(touch)
+  @motion = if @stage == :running { Motion { ..@motion, last_spread: 0.0 } } else { Motion {} }
+}
+
+fn Attempt.move_touch(edit self, place: Size, position: Point, stays_down: Bool) -> Touch {
+  before = positions_down(@touches)
+  @touches[place].position = position
+  @motion.add(before, positions_down(@touches))
+  @touches[place].is_down = stays_down
+  @touches[place]
+}
+
+fn Attempt.set_timer(edit self, timer: Timer, now: Time) {
+  match timer {
+    :keep => {}
+    :stop => @deadline = none
+    // At the very end of Duration's range, there's no later time for a deadline to fire at.
+    :start(delay) => @deadline = if now + delay > now { now + delay } else { none }
+  }
+}
+
+fn Attempt.ask(
+  edit self,
+  time: Time,
+  cause: Cause,
+  step: pure fn(edit State, Turn) -> Reply,
+) -> Reply {
+  @recogniser.reply(Turn { time, cause, touches: @touches, has_begun: @stage == :running }, step)
+}
+
+fn Attempt.report(edit self, phase: Phase, time: Time) -> Report<Name, State> {
+  Report {
+    gesture: @id,
+    name: @name,
+    phase,
+    time,
+    touches: @touches,
+    state: @recogniser.custom_state(),
+    position: position_of(@touches),
+    total: @motion.total,
+    change: replace(edit @motion.unreported, Transform {}),
+  }
+}
