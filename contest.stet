@@ -11,7 +11,12 @@ type Contest<Name: Owned + Copy + Equal, State: Owned + Copy> {
   now: Time = earliest_time,
   press_count: Int = 0,
   attempt_count: Int = 0,
+  returned: ProofOnly<List<Report<Name, State>>> = proof_only([]),  // Those of earlier rounds.
 }
+  claim lives_match(@returned + @reports, @attempts, @attempt_count)
+  claim no_press_has_two_winners(@returned + @reports)
+  claim winners_match(@returned + @reports, @attempts, @press_count)
+  claim gestures_have_no_rivals(@attempts, @press_count)
 
 // What became of a new press when it was offered to an attempt.
 type Entry = declined | contested | won
@@ -32,6 +37,8 @@ fn Contest.press(
   @press_count += 1
   touch = Touch { press, pointer, pressed_at: @now, start: position, position, is_down: true }
   for contestant in contestants {
+    invariant @is_unwon(press)
+
     if @enter(contestant, touch, step) == :won { return }
   }
 }
@@ -43,7 +50,12 @@ fn Contest.enter(
   touch: Touch,
   step: pure fn(edit State, Turn) -> Reply,
 ) -> Entry {
+  proved require @is_unwon(touch.press)
+  claim result == :won or @is_unwon(touch.press)
+
   for at in 0..@attempts.size {
+    invariant @is_unwon(touch.press)
+
     if @attempts[at].name != contestant.name or not @attempts[at].has_room() { continue }
     entry = @offer(at, touch, step)
     if entry != :declined { return entry }
@@ -65,6 +77,11 @@ fn Contest.offer(
   touch: Touch,
   step: pure fn(edit State, Turn) -> Reply,
 ) -> Entry {
+  proved require at < @attempts.size and @attempts[at].stage != :over
+  proved require @is_unwon(touch.press)
+  claim result == :won or @is_unwon(touch.press)
+  claim @attempts.size == old @attempts.size
+
   edit attempt = @attempts[at]
   has_begun = attempt.stage == :running
   touches = attempt.touches + [touch]
@@ -85,6 +102,9 @@ fn Contest.offer(
 
 // A gesture shares no press, so it wins one outright by taking it.
 fn Contest.join(edit self, at: Size, touch: Touch) {
+  proved require at < @attempts.size and @attempts[at].stage != :over
+  proved require @is_unwon(touch.press)
+
   if @attempts[at].stage == :running { put_out_rivals(edit @attempts, at, [touch]) }
   @attempts[at].add_touch(touch)
 }
@@ -109,6 +129,8 @@ fn Contest.move(
 
 // Gives a turn to the oldest attempt that has this deadline.
 fn Contest.fire(edit self, deadline: Time, step: pure fn(edit State, Turn) -> Reply) {
+  proved require @is_between_rounds()
+
   at = @attempts.find_where(attempt => attempt.deadline == deadline)
     else panic("the deadline is one of an attempt's")
 
@@ -129,12 +151,15 @@ fn Contest.cancel_all(edit self) {
 }
 
 fn Contest.close_round(edit self) -> List<Report<Name, State>> {
+  claim identical(@returned, old @returned + result) and @is_between_rounds()
+
   while @attempts.find_where(attempt => @is_unopposed(attempt)) is some(at) {
     @begin(at)
     if not @attempts[at].expects_a_turn() { @stop(at, :ended) }
   }
 
   @attempts.retain(attempt => attempt.stage != :over)
+  @returned = proof_only(@returned + @reports)
   replace(edit @reports, [])
 }
 
@@ -143,6 +168,8 @@ fn Contest.is_unopposed(self, claimant: Attempt<Name, State>) -> Bool {
 }
 
 fn Contest.apply(edit self, at: Size, reply: Reply) {
+  proved require at < @attempts.size and @attempts[at].stage != :over
+
   @attempts[at].set_timer(reply.timer, @now)
   had_begun = @attempts[at].stage == :running
   match reply.decision {
@@ -179,6 +206,8 @@ fn Contest.release(edit self, at: Size, press: PressId) {
 
 // Gives an attempt all of its presses, unless it has won them already.
 fn Contest.begin(edit self, at: Size) {
+  proved require at < @attempts.size and @attempts[at].stage != :over
+
   if @attempts[at].stage == :running { return }
   put_out_rivals(edit @attempts, at, @attempts[at].touches)
   @attempts[at].stage = :running
@@ -187,6 +216,8 @@ fn Contest.begin(edit self, at: Size) {
 
 // Ends an attempt. That's only reported if it had become a gesture.
 fn Contest.stop(edit self, at: Size, ending: Phase) {
+  proved require ending is :ended | :cancelled
+
   if @attempts[at].stage == :running { @reports.push(@attempts[at].report(ending, @now)) }
   @attempts[at].stage = :over
 }
@@ -198,6 +229,18 @@ fn put_out_rivals<Name: Owned + Copy + Equal, State: Owned + Copy>(
   winner: Size,
   won: [Touch],
 ) {
+  claim attempts.size == old attempts.size
+  claim every at, before in old attempts {
+    identical(
+      attempts[at],
+      if at != winner and share_a_press(won, before.touches) {
+        Attempt { ..before, stage: :over }
+      } else {
+        before
+      },
+    )
+  }
+
   for at, edit attempt in attempts {
     if at != winner and share_a_press(won, attempt.touches) { attempt.stage = :over }
   }

@@ -5,7 +5,7 @@
 
 pub module
 
-part turns, built_in, attempt, contest, motion
+part turns, built_in, attempt, contest, motion, rules
 
 import vectors { Vec2 }
 
@@ -70,6 +70,7 @@ Refusal is Shown {
 pub type Arena<Name: Owned + Copy + Equal, State: Owned + Copy = NoCustom> {
   contest: Contest<Name, State>,
 }
+  claim @contest.is_between_rounds()
 
 pub fn Arena.new() -> Arena<Name, State> { Arena { contest: Contest {} } }
 
@@ -82,6 +83,12 @@ pub fn Arena.feed(
   event: Event<Name, State>,
   step: pure fn(edit State, Turn) -> Reply,
 ) -> List<Report<Name, State>> fails Refusal {
+  claim if succeeds {
+    identical(@history(), (old self).history() + result)
+  } else {
+    identical(self, old self)
+  }
+
   if @refusal(time, event) is some(reason) { fail reason }
 
   earlier = @advance(time, step)
@@ -103,8 +110,12 @@ pub fn Arena.advance(
   time: Time,
   step: pure fn(edit State, Turn) -> Reply,
 ) -> List<Report<Name, State>> {
+  claim identical(@history(), (old self).history() + result)
+
   var reports = List<Report<Name, State>>()
   while @next_deadline() is some(deadline) and deadline <= time {
+    invariant identical(@history(), (old self).history() + reports)
+
     @contest.fire(deadline, step)
     reports.append(@contest.close_round())
   }
@@ -119,6 +130,8 @@ pub fn Arena.reset(
   time: Time,
   step: pure fn(edit State, Turn) -> Reply,
 ) -> List<Report<Name, State>> {
+  claim identical(@history(), (old self).history() + result)
+
   earlier = @advance(time, step)
   @contest.now = max(@contest.now, time)
   @contest.cancel_all()
