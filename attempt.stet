@@ -14,9 +14,17 @@ type Attempt<Name: Owned + Copy + Equal, State: Owned + Copy> {
   motion: Motion = Motion {},
 }
 
-fn holds(touches: [Touch], press: PressId) -> Bool { touches.any(touch => touch.press == press) }
+fn holds(touches: [Touch], press: PressId) -> Bool {
+  claim result == any touch in touches { touch.press == press }
+
+  touches.any(touch => touch.press == press)
+}
 
 fn share_a_press(ours: [Touch], theirs: [Touch]) -> Bool {
+  claim result == any one in ours {
+    any other in theirs { one.press == other.press }
+  }
+
   ours.any(touch => holds(theirs, touch.press))
 }
 

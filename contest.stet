@@ -170,6 +170,13 @@ fn Contest.is_unopposed(self, claimant: Attempt<Name, State>) -> Bool {
 fn Contest.apply(edit self, at: Size, reply: Reply) {
   proved require at < @attempts.size and @attempts[at].stage != :over
 
+  // A claim is never refused, or granted in part.
+  claim if reply.decision is :claim | :finish {
+    every touch in (old @attempts)[at].touches {
+      has_won(@returned + @reports, (old @attempts)[at].id, touch.press)
+    }
+  }
+
   @attempts[at].set_timer(reply.timer, @now)
   had_begun = @attempts[at].stage == :running
   match reply.decision {
@@ -207,6 +214,22 @@ fn Contest.release(edit self, at: Size, press: PressId) {
 // Gives an attempt all of its presses, unless it has won them already.
 fn Contest.begin(edit self, at: Size) {
   proved require at < @attempts.size and @attempts[at].stage != :over
+  claim @attempts.size == old @attempts.size and @attempts[at].stage == :running
+
+  // It wins every press, a rival for any of them is out altogether, and nobody else is affected.
+  claim if (old @attempts)[at].stage != :running {
+    every touch in (old @attempts)[at].touches {
+      has_won(@returned + @reports, (old @attempts)[at].id, touch.press)
+    }
+  }
+
+  claim every other, before in old @attempts {
+    if other != at and any touch in (old @attempts)[at].touches { before.contests(touch.press) } {
+      @attempts[other].stage == :over
+    } else {
+      other == at or identical(@attempts[other], before)
+    }
+  }
 
   if @attempts[at].stage == :running { return }
   put_out_rivals(edit @attempts, at, @attempts[at].touches)
