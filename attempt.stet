@@ -13,6 +13,12 @@ type Attempt<Name: Owned + Copy + Equal, State: Owned + Copy> {
   deadline: Time? = none,
   motion: Motion = Motion {},
 }
+  // A pointer is only making one press at a time.
+  claim every at, touch in @touches {
+    every earlier in @touches[..at] {
+      not (touch.is_down and earlier.is_down and touch.pointer == earlier.pointer)
+    }
+  }
 
 fn holds(touches: [Touch], press: PressId) -> Bool {
   claim result == any touch in touches { touch.press == press }
@@ -33,8 +39,10 @@ fn Attempt.find_down(self, pointer: PointerId) -> Size? {
   @touches.find_where(touch => touch.is_down and touch.pointer == pointer)
 }
 
-fn Attempt.has_room(self) -> Bool {
-  @stage != :over and @touches.size < @recogniser.max_presses()
+fn Attempt.has_room_for(self, touch: Touch) -> Bool {
+  @stage != :over
+    and @find_down(touch.pointer) is none
+    and @touches.size < @recogniser.max_presses()
 }
 
 // Whether something is still to come that will give the attempt a turn.
@@ -50,11 +58,15 @@ fn Attempt.is_ahead_of(self, claimant: Attempt<Name, State>) -> Bool {
 }
 
 fn Attempt.add_touch(edit self, touch: Touch) {
+  proved require not @follows(touch.pointer)
+
   @touches.push(touch)
   @motion = if @stage == :running { Motion { ..@motion, last_spread: 0.0 } } else { Motion {} }
 }
 
 fn Attempt.move_touch(edit self, place: Size, position: Point, stays_down: Bool) -> Touch {
+  proved require place < @touches.size and @touches[place].is_down
+
   before = positions_down(@touches)
   @touches[place].position = position
   @motion.add(before, positions_down(@touches))

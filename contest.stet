@@ -18,6 +18,22 @@ type Contest<Name: Owned + Copy + Equal, State: Owned + Copy> {
   claim winners_match(@returned + @reports, @attempts, @press_count)
   claim gestures_have_no_rivals(@attempts, @press_count)
 
+  // `begin` and `release` leave it to their callers to end a gesture that has nothing left to wait
+  // for.
+  claim every method except [begin, release] {
+    if (old self).none_hangs() { @none_hangs() }
+  }
+
+  claim every method except [fire] {
+    @now == old @now and if (old self).is_nothing_due(@now) { @is_nothing_due(@now) }
+  }
+
+  claim every method except [press, enter, offer, join] {
+    every any_pointer: PointerId {
+      if @follows(any_pointer) { (old self).follows(any_pointer) }
+    }
+  }
+
 // What became of a new press when it was offered to an attempt.
 type Entry = declined | contested | won
 
@@ -30,6 +46,10 @@ fn Contest.press(
   contestants: [Contestant<Name, State>],
   step: pure fn(edit State, Turn) -> Reply,
 ) {
+  claim every other: PointerId {
+    if @follows(other) { other == pointer or (old self).follows(other) }
+  }
+
   // If the pointer is down already, its lift was lost, and the old press would otherwise never end.
   @cancel(pointer)
 
@@ -52,11 +72,14 @@ fn Contest.enter(
 ) -> Entry {
   proved require @is_unwon(touch.press)
   claim result == :won or @is_unwon(touch.press)
+  claim every other: PointerId {
+    if @follows(other) { other == touch.pointer or (old self).follows(other) }
+  }
 
   for at in 0..@attempts.size {
     invariant @is_unwon(touch.press)
 
-    if @attempts[at].name != contestant.name or not @attempts[at].has_room() { continue }
+    if @attempts[at].name != contestant.name or not @attempts[at].has_room_for(touch) { continue }
     entry = @offer(at, touch, step)
     if entry != :declined { return entry }
   }
@@ -78,8 +101,12 @@ fn Contest.offer(
   step: pure fn(edit State, Turn) -> Reply,
 ) -> Entry {
   proved require at < @attempts.size and @attempts[at].stage != :over
-  proved require @is_unwon(touch.press)
+  proved require @is_unwon(touch.press) and not @attempts[at].follows(touch.pointer)
   claim result == :won or @is_unwon(touch.press)
+  claim every other: PointerId {
+    if @follows(other) { other == touch.pointer or (old self).follows(other) }
+  }
+
   claim @attempts.size == old @attempts.size
 
   edit attempt = @attempts[at]
@@ -103,7 +130,10 @@ fn Contest.offer(
 // A gesture shares no press, so it wins one outright by taking it.
 fn Contest.join(edit self, at: Size, touch: Touch) {
   proved require at < @attempts.size and @attempts[at].stage != :over
-  proved require @is_unwon(touch.press)
+  proved require @is_unwon(touch.press) and not @attempts[at].follows(touch.pointer)
+  claim every other: PointerId {
+    if @follows(other) { other == touch.pointer or (old self).follows(other) }
+  }
 
   if @attempts[at].stage == :running { put_out_rivals(edit @attempts, at, [touch]) }
   @attempts[at].add_touch(touch)
@@ -117,7 +147,13 @@ fn Contest.move(
   stays_down: Bool,
   step: pure fn(edit State, Turn) -> Reply,
 ) {
+  claim stays_down or not @follows(pointer)
+
   for at in 0..@attempts.size {
+    invariant every done in 0..at {
+      stays_down or @attempts[done].stage == :over or not @attempts[done].follows(pointer)
+    }
+
     edit attempt = @attempts[at]
     if attempt.stage == :over { continue }
     place = attempt.find_down(pointer) else continue
@@ -141,12 +177,16 @@ fn Contest.fire(edit self, deadline: Time, step: pure fn(edit State, Turn) -> Re
 }
 
 fn Contest.cancel(edit self, pointer: PointerId) {
+  claim not @follows(pointer)
+
   for at in 0..@attempts.size {
     if @attempts[at].find_down(pointer) is not none { @stop(at, :cancelled) }
   }
 }
 
 fn Contest.cancel_all(edit self) {
+  claim every attempt in @attempts { attempt.stage == :over }
+
   for at in 0..@attempts.size { @stop(at, :cancelled) }
 }
 
@@ -154,6 +194,9 @@ fn Contest.close_round(edit self) -> List<Report<Name, State>> {
   claim identical(@returned, old @returned + result) and @is_between_rounds()
 
   while @attempts.find_where(attempt => @is_unopposed(attempt)) is some(at) {
+    invariant if (old self).none_hangs() { @none_hangs() }
+    decreases @attempts.count(attempt => attempt.stage == :deferred)
+
     @begin(at)
     if not @attempts[at].expects_a_turn() { @stop(at, :ended) }
   }
@@ -169,6 +212,16 @@ fn Contest.is_unopposed(self, claimant: Attempt<Name, State>) -> Bool {
 
 fn Contest.apply(edit self, at: Size, reply: Reply) {
   proved require at < @attempts.size and @attempts[at].stage != :over
+
+  // It ends the attempt if its turn left it hanging, and revives no other.
+  claim @attempts.size == old @attempts.size and not @attempts[at].hangs()
+  claim every other, before in old @attempts {
+    other == at or identical(@attempts[other], before) or @attempts[other].stage == :over
+  }
+
+  claim every pointer: PointerId {
+    if @attempts[at].follows(pointer) { (old @attempts)[at].follows(pointer) }
+  }
 
   // A claim is never refused, or granted in part.
   claim if reply.decision is :claim | :finish {
@@ -239,7 +292,9 @@ fn Contest.begin(edit self, at: Size) {
 
 // Ends an attempt. That's only reported if it had become a gesture.
 fn Contest.stop(edit self, at: Size, ending: Phase) {
-  proved require ending is :ended | :cancelled
+  proved require at < @attempts.size and ending is :ended | :cancelled
+  claim identical(@attempts, (old @attempts).with_item_at(at, @attempts[at]))
+    and @attempts[at].stage == :over
 
   if @attempts[at].stage == :running { @reports.push(@attempts[at].report(ending, @now)) }
   @attempts[at].stage = :over

@@ -70,7 +70,7 @@ Refusal is Shown {
 pub type Arena<Name: Owned + Copy + Equal, State: Owned + Copy = NoCustom> {
   contest: Contest<Name, State>,
 }
-  claim @contest.is_between_rounds()
+  claim @contest.is_between_rounds() and @contest.none_hangs()
 
 pub fn Arena.new() -> Arena<Name, State> { Arena { contest: Contest {} } }
 
@@ -87,6 +87,17 @@ pub fn Arena.feed(
     identical(@history(), (old self).history() + result)
   } else {
     identical(self, old self)
+  }
+
+  claim if succeeds { @is_nothing_due(time) }
+  claim every pointer: PointerId {
+    if succeeds and @follows(pointer) {
+      match event {
+        :press(pressed, _, _) => pointer == pressed or (old self).follows(pointer)
+        :move(_, _) => (old self).follows(pointer)
+        :lift(gone, _) | :cancel(gone) => pointer != gone and (old self).follows(pointer)
+      }
+    }
   }
 
   if @refusal(time, event) is some(reason) { fail reason }
@@ -111,6 +122,10 @@ pub fn Arena.advance(
   step: pure fn(edit State, Turn) -> Reply,
 ) -> List<Report<Name, State>> {
   claim identical(@history(), (old self).history() + result)
+  claim @is_nothing_due(time)
+  claim every pointer: PointerId {
+    if @follows(pointer) { (old self).follows(pointer) }
+  }
 
   var reports = List<Report<Name, State>>()
   while @next_deadline() is some(deadline) and deadline <= time {
@@ -131,6 +146,7 @@ pub fn Arena.reset(
   step: pure fn(edit State, Turn) -> Reply,
 ) -> List<Report<Name, State>> {
   claim identical(@history(), (old self).history() + result)
+  claim @is_idle() and every gesture: GestureId { life(@history(), gesture) != :open }
 
   earlier = @advance(time, step)
   @contest.now = max(@contest.now, time)
@@ -141,6 +157,14 @@ pub fn Arena.reset(
 
 // When `advance` will next have something to do, for a caller that sets a timer.
 pub fn Arena.next_deadline(self) -> Time? {
+  claim every attempt in @contest.attempts {
+    if attempt.deadline is some(deadline) { result is some(next) and next <= deadline }
+  }
+
+  claim if result is some(next) {
+    any attempt in @contest.attempts { attempt.deadline == next }
+  }
+
   @contest.attempts.filter_map(attempt => attempt.deadline).min()
 }
 

@@ -3,7 +3,9 @@
 // A generic function is proved for the types and the step function that it's given. Here that's a
 // recogniser that follows a script of replies. Whatever a custom recogniser replies, some script
 // gives the same replies, so the proofs cover them all.
-import ./gestures { Arena, Event, Refusal, Reply, Report, Time, Turn }
+import ./gestures {
+  Arena, Event, GestureId, PointerId, Reply, Report, Time, Turn, life, no_press_has_two_winners,
+}
 
 pub type Script = List<Reply>
 
@@ -13,21 +15,48 @@ fn follow_script(edit script: Script, _turn: Turn) -> Reply {
 
 pub type Call = feed(Time, Event<Int, Script>) | advance(Time) | reset(Time)
 
-// Makes any calls on a new arena, and returns all that it reports.
-pub fn play(calls: [Call]) -> List<Report<Int, Script>> {
-  claim every gesture: gestures.GestureId { gestures.life(result, gesture) != :broken }
-  claim gestures.no_press_has_two_winners(result)
+pub data Outcome {
+  reports: List<Report<Int, Script>>,
+  down: Set<PointerId>,  // By the events that were accepted, and not by the arena's own account.
+  next_deadline: Time?,
+}
 
-  var arena = Arena<Int, Script>.new(), reports = List<Report<Int, Script>>()
-  for call in calls {
-    invariant identical(arena.history(), reports)
-
-    reports.append(match call {
-      :feed(time, event) => arena.feed(time, event, follow_script) catch _ { continue }
-      :advance(time) => arena.advance(time, follow_script)
-      :reset(time) => arena.reset(time, follow_script)
-    })
+// Makes any calls on a new arena.
+pub fn play(calls: [Call]) -> Outcome {
+  claim no_press_has_two_winners(result.reports)
+  claim every gesture: GestureId { life(result.reports, gesture) != :broken }
+  claim if result.down.is_empty() and result.next_deadline is none {
+    every gesture: GestureId { life(result.reports, gesture) != :open }
   }
 
-  reports
+  var arena = Arena<Int, Script>.new(), reports = List<Report<Int, Script>>()
+  var down = Set<PointerId>()
+  for call in calls {
+    invariant identical(arena.history(), reports)
+    invariant every pointer: PointerId {
+      if arena.follows(pointer) { down.has(pointer) }
+    }
+
+    match call {
+      :feed(time, event) => {
+        reports.append(arena.feed(time, event, follow_script) catch _ { continue })
+        match event {
+          :press(pointer, _, _) => down.add(pointer)
+          :move(_, _) => {}
+          :lift(pointer, _) | :cancel(pointer) => _ = down.swap_remove(pointer)
+        }
+      }
+      :advance(time) => reports.append(arena.advance(time, follow_script))
+      :reset(time) => {
+        reports.append(arena.reset(time, follow_script))
+        down = Set()
+      }
+    }
+  }
+
+  proof if down.is_empty() and arena.next_deadline() is none {
+    gestures.nothing_is_left_open(arena)
+  }
+
+  Outcome { reports, down, next_deadline: arena.next_deadline() }
 }

@@ -112,3 +112,47 @@ spec fn Contest.is_unwon(self, press: PressId) -> Bool {
 spec fn Contest.is_between_rounds(self) -> Bool {
   @reports.size == 0 and every attempt in @attempts { attempt.stage != :over }
 }
+
+// Whether an attempt or a gesture is waiting for this pointer to lift.
+pub spec fn Arena.follows(self, pointer: PointerId) -> Bool { @contest.follows(pointer) }
+
+spec fn Contest.follows(self, pointer: PointerId) -> Bool {
+  any attempt in @attempts { attempt.stage != :over and attempt.follows(pointer) }
+}
+
+spec fn Attempt.follows(self, pointer: PointerId) -> Bool {
+  any touch in @touches { touch.is_down and touch.pointer == pointer }
+}
+
+// A gesture hangs if nothing is to come that could end it.
+spec fn Attempt.hangs(self) -> Bool {
+  @stage == :running and @deadline is none and every touch in @touches { not touch.is_down }
+}
+
+spec fn Contest.none_hangs(self) -> Bool {
+  every attempt in @attempts { not attempt.hangs() }
+}
+
+pub spec fn Arena.is_nothing_due(self, time: Time) -> Bool { @contest.is_nothing_due(time) }
+
+spec fn Contest.is_nothing_due(self, time: Time) -> Bool {
+  every attempt in @attempts {
+    if attempt.deadline is some(deadline) { deadline > time }
+  }
+}
+
+pub proof fn nothing_is_left_open<Name: Owned + Copy + Equal, State: Owned + Copy>(
+  arena: Arena<Name, State>,
+) {
+  require arena.next_deadline() is none, every pointer: PointerId { not arena.follows(pointer) }
+  claim every gesture: GestureId { life(arena.history(), gesture) != :open }
+
+  prove every attempt in arena.contest.attempts { attempt.deadline is none }
+  prove every attempt in arena.contest.attempts {
+    every touch in attempt.touches {
+      if touch.is_down { arena.follows(touch.pointer) }
+    }
+  }
+
+  prove every attempt in arena.contest.attempts { attempt.stage != :running }
+}
