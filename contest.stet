@@ -1,7 +1,7 @@
 // Runs the attempts, and decides who wins each press.
 //
-// Work is done in rounds, one for each event or deadline. An attempt that's over keeps its place
-// until the round closes, so that positions in the list stay valid.
+// Work is done in rounds, one for each event or time at which deadlines fall. An attempt that's
+// over keeps its place until the round closes, so that positions in the list stay valid.
 
 part of gestures
 
@@ -163,17 +163,29 @@ fn Contest.move(
   }
 }
 
-// Gives a turn to the oldest attempt that has this deadline.
+// Gives a turn to each attempt that has the earliest deadline.
 fn Contest.fire(edit self, deadline: Time, step: pure fn(edit State, Turn) -> Reply) {
-  proved require @is_between_rounds()
+  proved require every attempt in @attempts {
+    if attempt.deadline is some(own) { own >= deadline }
+  }
 
-  at = @attempts.find_where(attempt => attempt.deadline == deadline)
-    else panic("the deadline is one of an attempt's")
+  claim @now == deadline and @is_nothing_due(deadline)
 
   @now = deadline
-  @attempts[at].deadline = none
-  reply = @attempts[at].ask(@now, :deadline, step)
-  @apply(at, reply)
+  for at in 0..@attempts.size {
+    invariant @now == deadline
+    invariant every other, attempt in @attempts {
+      if attempt.stage != :over and attempt.deadline is some(own) {
+        own > deadline or (own == deadline and other >= at)
+      }
+    }
+
+    edit attempt = @attempts[at]
+    if attempt.stage == :over or attempt.deadline != deadline { continue }
+    attempt.deadline = none
+    reply = attempt.ask(@now, :deadline, step)
+    @apply(at, reply)
+  }
 }
 
 fn Contest.cancel(edit self, pointer: PointerId) {
@@ -197,8 +209,10 @@ fn Contest.close_round(edit self) -> List<Report<Name, State>> {
     invariant if (old self).none_hangs() { @none_hangs() }
     decreases @attempts.count(attempt => attempt.stage == :deferred)
 
+    spec before = @attempts
     @begin(at)
     if not @attempts[at].expects_a_turn() { @stop(at, :ended) }
+    proof fewer_are_deferred(before, @attempts, at)
   }
 
   @attempts.retain(attempt => attempt.stage != :over)
@@ -212,6 +226,10 @@ fn Contest.is_unopposed(self, claimant: Attempt<Name, State>) -> Bool {
 
 fn Contest.apply(edit self, at: Size, reply: Reply) {
   proved require at < @attempts.size and @attempts[at].stage != :over
+
+  claim if @attempts[at].deadline is some(deadline) {
+    deadline > @now or (old @attempts)[at].deadline == deadline
+  }
 
   // It ends the attempt if its turn left it hanging, and revives no other.
   claim @attempts.size == old @attempts.size and not @attempts[at].hangs()

@@ -71,6 +71,7 @@ pub type Arena<Name: Owned + Copy + Equal, State: Owned + Copy = NoCustom> {
   contest: Contest<Name, State>,
 }
   claim @contest.is_between_rounds() and @contest.none_hangs()
+  claim @contest.is_nothing_due(@contest.now)
 
 pub fn Arena.new() -> Arena<Name, State> { Arena { contest: Contest {} } }
 
@@ -123,6 +124,7 @@ pub fn Arena.advance(
 ) -> List<Report<Name, State>> {
   claim identical(@history(), (old self).history() + result)
   claim @is_nothing_due(time)
+  claim terminates
   claim every pointer: PointerId {
     if @follows(pointer) { (old self).follows(pointer) }
   }
@@ -130,6 +132,7 @@ pub fn Arena.advance(
   var reports = List<Report<Name, State>>()
   while @next_deadline() is some(deadline) and deadline <= time {
     invariant identical(@history(), (old self).history() + reports)
+    decreases time.micros() - @now().micros()
 
     @contest.fire(deadline, step)
     reports.append(@contest.close_round())

@@ -137,7 +137,7 @@ pub spec fn Arena.is_nothing_due(self, time: Time) -> Bool { @contest.is_nothing
 
 spec fn Contest.is_nothing_due(self, time: Time) -> Bool {
   every attempt in @attempts {
-    if attempt.deadline is some(deadline) { deadline > time }
+    if attempt.stage != :over and attempt.deadline is some(deadline) { deadline > time }
   }
 }
 
@@ -155,4 +155,27 @@ pub proof fn nothing_is_left_open<Name: Owned + Copy + Equal, State: Owned + Cop
   }
 
   prove every attempt in arena.contest.attempts { attempt.stage != :running }
+}
+
+proof fn fewer_are_deferred<Name: Owned + Copy + Equal, State: Owned + Copy>(
+  before: [Attempt<Name, State>],
+  after: [Attempt<Name, State>],
+  at: Int,
+) {
+  require after.size == before.size, 0 <= at < before.size
+  require before[at].stage == :deferred, after[at].stage != :deferred
+  require every other, attempt in after {
+    if attempt.stage == :deferred { before[other].stage == :deferred }
+  }
+
+  claim after.count(attempt => attempt.stage == :deferred)
+    < before.count(attempt => attempt.stage == :deferred)
+
+  spec last = before.size - 1
+  if at < last {
+    fewer_are_deferred(before[..last], after[..last], at)
+  } else {
+    prove after[..last].count(attempt => attempt.stage == :deferred)
+      <= before[..last].count(attempt => attempt.stage == :deferred)
+  }
 }

@@ -78,3 +78,12 @@ test "a recogniser that always restarts its timer stops at the end of time" {
   _ = screen.feed(0ms, :press(1, origin, [replying("a", List.filled(9, again))]))
   expect screen.advance(forever).size == 1 and screen.arena.next_deadline() is none
 }
+
+test "deadlines that tie all fire before a deferred claim is granted" {
+  var screen = Screen {}
+  wait = Reply { decision: :wait, timer: :start(50ms) }
+  polite = replying("polite", [wait, Reply { decision: :defer }])
+  eager = replying("eager", [Reply { ..wait, decision: :defer }, Reply { decision: :claim }])
+  _ = screen.feed(0ms, :press(1, origin, [polite, eager]))
+  expect screen.advance(50ms) == ["50 eager began [1]"]
+}
