@@ -104,15 +104,7 @@ pub fn Arena.feed(
   if @refusal(time, event) is some(reason) { fail reason }
 
   earlier = @advance(time, step)
-  @contest.now = time
-  match event {
-    :press(pointer, position, contestants) => @contest.press(pointer, position, contestants, step)
-    :move(pointer, position) => @contest.move(pointer, position, true, step)
-    :lift(pointer, position) => @contest.move(pointer, position, false, step)
-    :cancel(pointer) => @contest.cancel(pointer)
-  }
-
-  earlier + @contest.close_round()
+  earlier + @event_round(time, event, step)
 }
 
 // Fires the deadlines up to and including `time`, earliest first, and each at its own time. The
@@ -124,6 +116,8 @@ pub fn Arena.advance(
 ) -> List<Report<Name, State>> {
   claim identical(@history(), (old self).history() + result)
   claim @is_nothing_due(time)
+  claim identical(self, (old self).advanced(time, step))
+  claim if (old self).now() <= time { @now() <= time }
   claim terminates
   claim every pointer: PointerId {
     if @follows(pointer) { (old self).follows(pointer) }
@@ -132,10 +126,10 @@ pub fn Arena.advance(
   var reports = List<Report<Name, State>>()
   while @next_deadline() is some(deadline) and deadline <= time {
     invariant identical(@history(), (old self).history() + reports)
+    invariant identical(@advanced(time, step), (old self).advanced(time, step))
     decreases time.micros() - @now().micros()
 
-    @contest.fire(deadline, step)
-    reports.append(@contest.close_round())
+    reports.append(@deadline_round(deadline, step))
   }
 
   reports
@@ -152,10 +146,7 @@ pub fn Arena.reset(
   claim @is_idle() and every gesture: GestureId { life(@history(), gesture) != :open }
 
   earlier = @advance(time, step)
-  @contest.now = max(@contest.now, time)
-  @contest.cancel_all()
-  @contest.now = time
-  earlier + @contest.close_round()
+  earlier + @reset_round(time)
 }
 
 // When `advance` will next have something to do, for a caller that sets a timer.
@@ -176,6 +167,44 @@ pub fn Arena.now(self) -> Time { @contest.now }
 
 // Whether there's no gesture in progress, and no attempt at one.
 pub fn Arena.is_idle(self) -> Bool { @contest.attempts.is_empty() }
+
+fn Arena.event_round(
+  edit self,
+  time: Time,
+  event: Event<Name, State>,
+  step: pure fn(edit State, Turn) -> Reply,
+) -> List<Report<Name, State>> {
+  proved require @is_nothing_due(time)
+
+  @contest.now = time
+  match event {
+    :press(pointer, position, contestants) => @contest.press(pointer, position, contestants, step)
+    :move(pointer, position) => @contest.move(pointer, position, true, step)
+    :lift(pointer, position) => @contest.move(pointer, position, false, step)
+    :cancel(pointer) => @contest.cancel(pointer)
+  }
+
+  @contest.close_round()
+}
+
+fn Arena.deadline_round(
+  edit self,
+  deadline: Time,
+  step: pure fn(edit State, Turn) -> Reply,
+) -> List<Report<Name, State>> {
+  proved require @next_deadline() == deadline
+  claim @now() == deadline
+
+  @contest.fire(deadline, step)
+  @contest.close_round()
+}
+
+fn Arena.reset_round(edit self, time: Time) -> List<Report<Name, State>> {
+  @contest.now = max(@contest.now, time)
+  @contest.cancel_all()
+  @contest.now = time
+  @contest.close_round()
+}
 
 fn Arena.refusal(self, time: Time, event: Event<Name, State>) -> Refusal? {
   if time < @now() { return :out_of_order }

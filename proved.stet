@@ -60,3 +60,83 @@ pub fn play(calls: [Call]) -> Outcome {
 
   Outcome { reports, down, next_deadline: arena.next_deadline() }
 }
+
+// An extra tick before a call changes neither the reports nor the arena that's left. So any number
+// of them can be taken out, one at a time, starting with the last.
+pub fn tick_changes_nothing(arena: Arena<Int, Script>, tick: Time, call: Call) -> ProofOnly<Bool> {
+  claim succeeds and result
+
+  match call {
+    :advance(time) if tick <= time => tick_before_tick(arena, tick, time, follow_script)
+    :reset(time) if tick <= time => tick_before_reset(arena, tick, time, follow_script)
+    :feed(time, event) if tick <= time => tick_before_event(arena, tick, time, event, follow_script)
+    else => proof_only(true)  // The tick is later than the call, so it's not between calls.
+  }
+}
+
+fn tick_before_tick(
+  arena: Arena<Int, Script>,
+  tick: Time,
+  time: Time,
+  step: pure fn(edit Script, Turn) -> Reply,
+) -> ProofOnly<Bool> {
+  proved require tick <= time
+  claim result
+
+  var plain = copy arena, ticked = copy arena
+  expected = plain.advance(time, step)
+  early = ticked.advance(tick, step)
+  late = ticked.advance(time, step)
+  proof gestures.ticks_merge(arena, tick, time, step)
+  prove identical(ticked, plain)
+  proof same_ending(arena.history(), early, late, expected)
+  proof_only(identical(ticked, plain) and identical(early + late, expected))
+}
+
+fn tick_before_reset(
+  arena: Arena<Int, Script>,
+  tick: Time,
+  time: Time,
+  step: pure fn(edit Script, Turn) -> Reply,
+) -> ProofOnly<Bool> {
+  proved require tick <= time
+  claim result
+
+  var plain = copy arena, ticked = copy arena
+  expected = plain.reset(time, step)
+  early = ticked.advance(tick, step)
+  late = ticked.reset(time, step)
+  proof gestures.ticks_merge(arena, tick, time, step)
+  prove identical(ticked, plain)
+  proof same_ending(arena.history(), early, late, expected)
+  proof_only(identical(ticked, plain) and identical(early + late, expected))
+}
+
+// This is about events that are accepted without the tick. They're still accepted with it.
+fn tick_before_event(
+  arena: Arena<Int, Script>,
+  tick: Time,
+  time: Time,
+  event: Event<Int, Script>,
+  step: pure fn(edit Script, Turn) -> Reply,
+) -> ProofOnly<Bool> {
+  proved require tick <= time
+  claim succeeds and result
+
+  var plain = copy arena, ticked = copy arena
+  expected = plain.feed(time, event, step) catch _ { return proof_only(true) }
+  early = ticked.advance(tick, step)
+  late = ticked.feed(time, event, step)
+  proof gestures.ticks_merge(arena, tick, time, step)
+  prove identical(ticked, plain)
+  proof same_ending(arena.history(), early, late, expected)
+  proof_only(identical(ticked, plain) and identical(early + late, expected))
+}
+
+proof fn same_ending<T: Exact>(start: [T], early: [T], late: [T], whole: [T]) {
+  require identical(start + early + late, start + whole)
+  claim identical(early + late, whole)
+
+  prove identical((start + early + late)[start.size..], early + late)
+  prove identical((start + whole)[start.size..], whole)
+}

@@ -179,3 +179,49 @@ proof fn fewer_are_deferred<Name: Owned + Copy + Equal, State: Owned + Copy>(
       <= before[..last].count(attempt => attempt.stage == :deferred)
   }
 }
+
+// The arena after one round for each deadline up to `time`.
+pub spec fn Arena.advanced(
+  self,
+  time: Time,
+  step: pure fn(edit State, Turn) -> Reply,
+) -> Arena<Name, State> {
+  decreases time.micros() - @now().micros()
+
+  if @after_next_deadline(step) returns _
+      and @after_next_deadline(step) is some(next)
+      and @now() < next.now() <= time {
+    next.advanced(time, step)
+  } else {
+    self
+  }
+}
+
+fn Arena.after_next_deadline(
+  self,
+  step: pure fn(edit State, Turn) -> Reply,
+) -> Arena<Name, State>? {
+  claim (result is none) == (@next_deadline() is none)
+  claim if result is some(next) { @next_deadline() == next.now() }
+
+  var next = copy self
+  _ = next.deadline_round(try @next_deadline(), step)
+  next
+}
+
+pub proof fn ticks_merge<Name: Owned + Copy + Equal, State: Owned + Copy>(
+  arena: Arena<Name, State>,
+  tick: Time,
+  time: Time,
+  step: pure fn(edit State, Turn) -> Reply,
+) {
+  require tick <= time
+  decreases tick.micros() - arena.now().micros()
+  claim identical(arena.advanced(tick, step).advanced(time, step), arena.advanced(time, step))
+
+  if arena.after_next_deadline(step) returns _
+      and arena.after_next_deadline(step) is some(next)
+      and arena.now() < next.now() <= tick {
+    ticks_merge(next, tick, time, step)
+  }
+}
