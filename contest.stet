@@ -241,6 +241,14 @@ fn Contest.apply(edit self, at: Size, reply: Reply) {
     if @attempts[at].follows(pointer) { (old @attempts)[at].follows(pointer) }
   }
 
+  // On a turn, a press is only won by a claim on it.
+  claim every press: PressId {
+    if (old self).is_unwon(press)
+        and not (reply.decision is :claim | :finish and holds((old @attempts)[at].touches, press)) {
+      @is_unwon(press)
+    }
+  }
+
   // A claim is never refused, or granted in part.
   claim if reply.decision is :claim | :finish {
     every touch in (old @attempts)[at].touches {
@@ -270,6 +278,8 @@ fn Contest.apply(edit self, at: Size, reply: Reply) {
 }
 
 fn Contest.release(edit self, at: Size, press: PressId) {
+  proved require at < @attempts.size
+
   // The last press stays in the list, so that the gesture's ending says where it was.
   if @attempts[at].touches.all(touch => touch.press == press) {
     @stop(at, :ended)

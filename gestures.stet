@@ -84,6 +84,7 @@ pub fn Arena.feed(
   event: Event<Name, State>,
   step: pure fn(edit State, Turn) -> Reply,
 ) -> List<Report<Name, State>> fails Refusal {
+  claim succeeds == (time >= (old self).now() and is_well_formed(event))
   claim if succeeds {
     identical(@history(), (old self).history() + result)
   } else {
@@ -219,6 +220,8 @@ fn Arena.refusal(self, time: Time, event: Event<Name, State>) -> Refusal? {
 fn has_repeated_name<Name: Owned + Copy + Equal, State: Owned + Copy>(
   contestants: [Contestant<Name, State>],
 ) -> Bool {
+  claim result == not have_distinct_names(contestants)
+
   for at, contestant in contestants {
     if contestants[..at].any(earlier => earlier.name == contestant.name) { return true }
   }

@@ -87,7 +87,7 @@ fn tick_before_tick(
   expected = plain.advance(time, step)
   early = ticked.advance(tick, step)
   late = ticked.advance(time, step)
-  proof gestures.ticks_merge(arena, tick, time, step)
+  proof ticks_merge(arena, tick, time, step)
   prove identical(ticked, plain)
   proof same_ending(arena.history(), early, late, expected)
   proof_only(identical(ticked, plain) and identical(early + late, expected))
@@ -106,7 +106,7 @@ fn tick_before_reset(
   expected = plain.reset(time, step)
   early = ticked.advance(tick, step)
   late = ticked.reset(time, step)
-  proof gestures.ticks_merge(arena, tick, time, step)
+  proof ticks_merge(arena, tick, time, step)
   prove identical(ticked, plain)
   proof same_ending(arena.history(), early, late, expected)
   proof_only(identical(ticked, plain) and identical(early + late, expected))
@@ -127,10 +127,27 @@ fn tick_before_event(
   expected = plain.feed(time, event, step) catch _ { return proof_only(true) }
   early = ticked.advance(tick, step)
   late = ticked.feed(time, event, step)
-  proof gestures.ticks_merge(arena, tick, time, step)
+  proof ticks_merge(arena, tick, time, step)
   prove identical(ticked, plain)
   proof same_ending(arena.history(), early, late, expected)
   proof_only(identical(ticked, plain) and identical(early + late, expected))
+}
+
+proof fn ticks_merge(
+  arena: Arena<Int, Script>,
+  tick: Time,
+  time: Time,
+  step: pure fn(edit Script, Turn) -> Reply,
+) {
+  require tick <= time
+  decreases tick.micros() - arena.now().micros()
+  claim identical(arena.advanced(tick, step).advanced(time, step), arena.advanced(time, step))
+
+  if arena.after_next_deadline(step) returns _
+      and arena.after_next_deadline(step) is some(next)
+      and arena.now() < next.now() <= tick {
+    ticks_merge(next, tick, time, step)
+  }
 }
 
 proof fn same_ending<T: Exact>(start: [T], early: [T], late: [T], whole: [T]) {

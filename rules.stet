@@ -141,7 +141,7 @@ spec fn Contest.is_nothing_due(self, time: Time) -> Bool {
   }
 }
 
-pub proof fn nothing_is_left_open<Name: Owned + Copy + Equal, State: Owned + Copy>(
+internal proof fn nothing_is_left_open<Name: Owned + Copy + Equal, State: Owned + Copy>(
   arena: Arena<Name, State>,
 ) {
   require arena.next_deadline() is none, every pointer: PointerId { not arena.follows(pointer) }
@@ -197,7 +197,8 @@ pub spec fn Arena.advanced(
   }
 }
 
-fn Arena.after_next_deadline(
+// Only proofs call this. It's ordinary code because a spec function can't run a round.
+internal fn Arena.after_next_deadline(
   self,
   step: pure fn(edit State, Turn) -> Reply,
 ) -> Arena<Name, State>? {
@@ -209,19 +210,20 @@ fn Arena.after_next_deadline(
   next
 }
 
-pub proof fn ticks_merge<Name: Owned + Copy + Equal, State: Owned + Copy>(
-  arena: Arena<Name, State>,
-  tick: Time,
-  time: Time,
-  step: pure fn(edit State, Turn) -> Reply,
-) {
-  require tick <= time
-  decreases tick.micros() - arena.now().micros()
-  claim identical(arena.advanced(tick, step).advanced(time, step), arena.advanced(time, step))
+pub spec fn is_well_formed<Name: Owned + Copy + Equal, State: Owned + Copy>(
+  event: Event<Name, State>,
+) -> Bool {
+  match event {
+    :press(_, position, contestants) => position.is_finite() and have_distinct_names(contestants)
+    :move(_, position) | :lift(_, position) => position.is_finite()
+    :cancel(_) => true
+  }
+}
 
-  if arena.after_next_deadline(step) returns _
-      and arena.after_next_deadline(step) is some(next)
-      and arena.now() < next.now() <= tick {
-    ticks_merge(next, tick, time, step)
+spec fn have_distinct_names<Name: Owned + Copy + Equal, State: Owned + Copy>(
+  contestants: [Contestant<Name, State>],
+) -> Bool {
+  every at in 0..contestants.size {
+    every earlier in 0..at { contestants[earlier].name != contestants[at].name }
   }
 }
