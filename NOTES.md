@@ -17,3 +17,17 @@
 6. An event that's refused changes nothing.
 
 These hold whatever a custom recogniser replies.
+
+## Other rules
+- A move, lift or cancel of a pointer that isn't down is ignored, so hovering is harmless, and so are
+  fingers that were down at a reset.
+- Pressing a pointer that's already down cancels its old press, whose lift must have been lost.
+- Cancelling one pointer cancels the whole of any gesture that has it down.
+- A lift counts as a move to where it happened, so a flick with no moves is still a drag.
+- A gesture that takes a new press wins it at once.
+- A press stays won after its winner ends or releases it. It isn't contested again.
+- Each turn that a gesture survives is reported as a move, even a deadline or another finger landing.
+- A gesture's movement counts from the last press that it took before it began.
+- Waiting, or releasing a press that it held, takes an attempt's deferred claim back.
+- Advancing to an earlier time does nothing. A reset at an earlier time cancels at `now()`.
+- An attempt keeps the thresholds that it started with, even if a press that joins it gives others.
