@@ -57,6 +57,7 @@ fn Contest.press(
   @press_count += 1
   touch = Touch { press, pointer, pressed_at: @now, start: position, position, is_down: true }
   for contestant in contestants {
+    // The press is only offered while nobody has won it.
     invariant @is_unwon(press)
 
     if @enter(contestant, touch, step) == :won { return }
@@ -77,8 +78,6 @@ fn Contest.enter(
   }
 
   for at in 0..@attempts.size {
-    invariant @is_unwon(touch.press)
-
     if @attempts[at].name != contestant.name or not @attempts[at].has_room_for(touch) { continue }
     entry = @offer(at, touch, step)
     if entry != :declined { return entry }
@@ -173,7 +172,6 @@ fn Contest.fire(edit self, deadline: Time, step: pure fn(edit State, Turn) -> Re
 
   @now = deadline
   for at in 0..@attempts.size {
-    invariant @now == deadline
     invariant every other, attempt in @attempts {
       if attempt.stage != :over and attempt.deadline is some(own) {
         own > deadline or (own == deadline and other >= at)

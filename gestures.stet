@@ -126,7 +126,6 @@ pub fn Arena.advance(
 
   var reports = List<Report<Name, State>>()
   while @next_deadline() is some(deadline) and deadline <= time {
-    invariant identical(@history(), (old self).history() + reports)
     invariant identical(@advanced(time, step), (old self).advanced(time, step))
     decreases time.micros() - @now().micros()
 

@@ -88,8 +88,6 @@ fn tick_before_tick(
   early = ticked.advance(tick, step)
   late = ticked.advance(time, step)
   proof ticks_merge(arena, tick, time, step)
-  prove identical(ticked, plain)
-  proof same_ending(arena.history(), early, late, expected)
   proof_only(identical(ticked, plain) and identical(early + late, expected))
 }
 
@@ -107,8 +105,6 @@ fn tick_before_reset(
   early = ticked.advance(tick, step)
   late = ticked.reset(time, step)
   proof ticks_merge(arena, tick, time, step)
-  prove identical(ticked, plain)
-  proof same_ending(arena.history(), early, late, expected)
   proof_only(identical(ticked, plain) and identical(early + late, expected))
 }
 
@@ -129,7 +125,6 @@ fn tick_before_event(
   late = ticked.feed(time, event, step)
   proof ticks_merge(arena, tick, time, step)
   prove identical(ticked, plain)
-  proof same_ending(arena.history(), early, late, expected)
   proof_only(identical(ticked, plain) and identical(early + late, expected))
 }
 
@@ -148,12 +143,4 @@ proof fn ticks_merge(
       and arena.now() < next.now() <= tick {
     ticks_merge(next, tick, time, step)
   }
-}
-
-proof fn same_ending<T: Exact>(start: [T], early: [T], late: [T], whole: [T]) {
-  require identical(start + early + late, start + whole)
-  claim identical(early + late, whole)
-
-  prove identical((start + early + late)[start.size..], early + late)
-  prove identical((start + whole)[start.size..], whole)
 }

@@ -147,14 +147,11 @@ internal proof fn nothing_is_left_open<Name: Owned + Copy + Equal, State: Owned 
   require arena.next_deadline() is none, every pointer: PointerId { not arena.follows(pointer) }
   claim every gesture: GestureId { life(arena.history(), gesture) != :open }
 
-  prove every attempt in arena.contest.attempts { attempt.deadline is none }
   prove every attempt in arena.contest.attempts {
     every touch in attempt.touches {
       if touch.is_down { arena.follows(touch.pointer) }
     }
   }
-
-  prove every attempt in arena.contest.attempts { attempt.stage != :running }
 }
 
 proof fn fewer_are_deferred<Name: Owned + Copy + Equal, State: Owned + Copy>(
@@ -172,12 +169,7 @@ proof fn fewer_are_deferred<Name: Owned + Copy + Equal, State: Owned + Copy>(
     < before.count(attempt => attempt.stage == :deferred)
 
   spec last = before.size - 1
-  if at < last {
-    fewer_are_deferred(before[..last], after[..last], at)
-  } else {
-    prove after[..last].count(attempt => attempt.stage == :deferred)
-      <= before[..last].count(attempt => attempt.stage == :deferred)
-  }
+  if at < last { fewer_are_deferred(before[..last], after[..last], at) }
 }
 
 // The arena after one round for each deadline up to `time`.
