@@ -28,6 +28,8 @@ These hold whatever a custom recogniser replies.
 - A press stays won after its winner ends or releases it. It isn't contested again.
 - Each turn that a gesture survives is reported as a move, even a deadline or another finger landing.
 - A gesture's movement counts from the last press that it took before it began.
+- Nothing jumps when a finger lands, lifts or is released. Fingers that meet on one spot keep their
+  scale until they part, unless one comes or goes meanwhile.
 - Waiting, or releasing a press that it held, takes an attempt's deferred claim back.
 - Advancing to an earlier time does nothing. A reset at an earlier time cancels at `now()`.
 - An attempt keeps the thresholds that it started with, even if a press that joins it gives others.

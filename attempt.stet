@@ -61,7 +61,12 @@ fn Attempt.add_touch(edit self, touch: Touch) {
   proved require not @follows(touch.pointer)
 
   @touches.push(touch)
-  @motion = if @stage == :running { Motion { ..@motion, last_spread: 0.0 } } else { Motion {} }
+  if @stage == :running { @motion.forget_spread() } else { @motion = Motion {} }
+}
+
+fn Attempt.remove_touch(edit self, press: PressId) {
+  if @touches.any(touch => touch.press == press and touch.is_down) { @motion.forget_spread() }
+  @touches.retain(touch => touch.press != press)
 }
 
 fn Attempt.move_touch(edit self, place: Size, position: Point, stays_down: Bool) -> Touch {
@@ -71,6 +76,7 @@ fn Attempt.move_touch(edit self, place: Size, position: Point, stays_down: Bool)
   @touches[place].position = position
   @motion.add(before, positions_down(@touches))
   @touches[place].is_down = stays_down
+  if not stays_down { @motion.forget_spread() }
   @touches[place]
 }
 

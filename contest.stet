@@ -283,7 +283,7 @@ fn Contest.release(edit self, at: Size, press: PressId) {
     @stop(at, :ended)
   } else if holds(@attempts[at].touches, press) {
     edit attempt = @attempts[at]
-    attempt.touches.retain(touch => touch.press != press)
+    attempt.remove_touch(press)
 
     // The claim was for all of the presses, so it mustn't be granted for those that are left.
     if attempt.stage == :deferred { attempt.stage = :waiting }

@@ -25,6 +25,9 @@ type Motion {
   last_spread: F64 = 0.0,
 }
 
+// When a pointer comes or goes, the spread that was kept is that of a different set of pointers.
+fn Motion.forget_spread(edit self) { @last_spread = 0.0 }
+
 // Adds the movement of the same pointers from one set of positions to another. Since both sets are
 // of the same pointers, nothing jumps when one lands or lifts.
 fn Motion.add(edit self, before: [Point], after: [Point]) {
