@@ -1,0 +1,330 @@
+// Who wins and when, checked against a slow model of README.md and NOTES.md.
+//
+// The model must share no logic with the package, or one slip would change both. It keeps one
+// record of each press and who won it, never drops an attempt, and finds deadlines by letting time
+// pass.
+import gestures {
+  Arena, Cause, Contestant, Decision, Drag, Event, GestureId, Hold, Phase, Pinch, Point, PointerId,
+  PressId, Recogniser, Reply, Tap, Time, Touch, Turn,
+}
+import random
+import ./random_input { Actor, Input, Role, act, give, random_session }
+
+// Every time and delay in a session is a multiple of this.
+const beat = 10ms
+
+data Press { touch: Touch, winner: Size? = none }
+
+data Entrant {
+  name: Role,
+  recogniser: Recogniser<Actor>,
+  presses: List<Size> = [],
+  deadline: Time? = none,
+  is_deferring: Bool = false,
+  gesture: Size? = none,  // Once it has begun, how many gestures began before it.
+  has_left: Bool = false,
+}
+
+// A report, without the geometry that fingers.tests covers.
+data News {
+  gesture: Size,
+  name: Role,
+  phase: Phase,
+  time: Time,
+  touches: List<Touch>,
+  state: Actor?,
+}
+
+type Model {
+  clock: Time = 0ms,
+  presses: List<Press> = [],
+  down: Map<PointerId, Size> = Map(),
+  entrants: List<Entrant> = [],
+  news: List<News> = [],
+}
+
+fn Model.give(edit self, input: Input) -> List<News> {
+  while @clock < input.time {
+    @clock += beat
+    for who in @live() {
+      if @is_live(who) and @entrants[who].deadline == @clock {
+        @entrants[who].deadline = none
+        @take_turn(who, :deadline)
+      }
+    }
+
+    @grant_deferred()
+  }
+
+  match input.event {
+    some(:press(pointer, position, contestants)) => @press(pointer, position, contestants)
+    some(:move(pointer, position)) => @move(pointer, position, true)
+    some(:lift(pointer, position)) => @move(pointer, position, false)
+    some(:cancel(pointer)) => @cancel(pointer)
+    none => {
+      for who in @live() { @leave(who, :cancelled) }
+      @down = Map()
+    }
+  }
+
+  @grant_deferred()
+  replace(edit @news, [])
+}
+
+fn Model.press(
+  edit self,
+  pointer: PointerId,
+  start: Point,
+  contestants: [Contestant<Role, Actor>],
+) {
+  @cancel(pointer)
+  press = @presses.size
+  touch = Touch {
+    press: PressId(press),
+    pointer,
+    pressed_at: @clock,
+    start,
+    position: start,
+    is_down: true,
+  }
+
+  @presses.push(Press { touch })
+  @down[pointer] = press
+
+  for contestant in contestants {
+    if @presses[press].winner is not none { break }
+    var is_taken = false
+    for who in @live() {
+      if not is_taken and @entrants[who].name == contestant.name and has_room(@entrants[who]) {
+        is_taken = @offer(who, press)
+      }
+    }
+
+    if not is_taken {
+      @entrants.push(Entrant { name: contestant.name, recogniser: contestant.recogniser })
+      _ = @offer(@entrants.size - 1, press)
+    }
+  }
+}
+
+// Returns whether the entrant took the press.
+fn Model.offer(edit self, who: Size, press: Size) -> Bool {
+  @entrants[who].presses.push(press)
+  reply = @ask(who, :pressed(@presses[press].touch))
+  declines = reply.decision == :withdraw or reply.decision == :release(PressId(press))
+  if declines {
+    _ = @entrants[who].presses.pop()
+  } else if @entrants[who].gesture is not none {
+    @presses[press].winner = who
+  }
+
+  @obey(who, reply)
+  not declines
+}
+
+fn Model.move(edit self, pointer: PointerId, position: Point, stays_down: Bool) {
+  press = @down.get(pointer) else return
+  touch = Touch { ..@presses[press].touch, position, is_down: stays_down }
+  @presses[press].touch = touch
+  if not stays_down { _ = @down.swap_remove(pointer) }
+  for who in @holders(press) {
+    if @is_live(who) {
+      @take_turn(who, if stays_down { :moved(touch) } else { :lifted(touch) })
+    }
+  }
+}
+
+fn Model.cancel(edit self, pointer: PointerId) {
+  press = @down.swap_remove(pointer) else return
+  for who in @holders(press) { @leave(who, :cancelled) }
+}
+
+fn Model.take_turn(edit self, who: Size, cause: Cause) {
+  reply = @ask(who, cause)
+  @obey(who, reply)
+}
+
+fn Model.ask(edit self, who: Size, cause: Cause) -> Reply {
+  touches = @touches(who)
+  turn = Turn { time: @clock, cause, touches, has_begun: @entrants[who].gesture is not none }
+  match edit @entrants[who].recogniser {
+    :tap(tap) => as_tap(tap, turn)
+    :hold(hold) => as_hold(hold, turn)
+    :drag(drag) => as_drag(drag, turn)
+    :pinch(pinch) => as_pinch(pinch, turn)
+    :custom(custom) => act(edit custom.state, turn)
+  }
+}
+
+fn Model.obey(edit self, who: Size, reply: Reply) {
+  edit entrant = @entrants[who]
+  was_gesture = entrant.gesture is not none
+  if reply.timer == :stop { entrant.deadline = none }
+  if reply.timer is :start(delay) { entrant.deadline = @clock + delay }
+
+  match reply.decision {
+    :wait => entrant.is_deferring = false
+    :defer => entrant.is_deferring = not was_gesture
+    :withdraw => @leave(who, :cancelled)
+    :claim | :finish => if not was_gesture { @win(who) }
+    :release(press) => {
+      kept = entrant.presses.filter(held => PressId(held) != press)
+      if kept != entrant.presses { entrant.is_deferring = false }
+      if kept.is_empty() { @leave(who, :ended) } else { entrant.presses = kept }
+    }
+  }
+
+  if reply.decision == :finish or @is_spent(who) { @leave(who, :ended) }
+  if was_gesture and @is_live(who) { @tell(who, :moved) }
+}
+
+fn Model.grant_deferred(edit self) {
+  while @live().first_where(who => @may_claim(who)) is some(who) {
+    @win(who)
+    if @is_spent(who) { @leave(who, :ended) }
+  }
+}
+
+// Whether it has deferred a claim, and outranks every rival.
+fn Model.may_claim(self, who: Size) -> Bool {
+  @entrants[who].is_deferring and @entrants[who].presses.all(press => {
+    @holders(press).all(rival => @rank(rival) <= @rank(who))
+  })
+}
+
+fn Model.rank(self, who: Size) -> (Int, Bool, Int) {
+  (@entrants[who].presses.size, not @entrants[who].is_deferring, -who)
+}
+
+fn Model.win(edit self, who: Size) {
+  for press in copy @entrants[who].presses { @presses[press].winner = who }
+  @entrants[who].gesture = @entrants.count(entrant => entrant.gesture is not none)
+  @entrants[who].is_deferring = false
+  @tell(who, :began)
+}
+
+fn Model.leave(edit self, who: Size, ending: Phase) {
+  if @is_live(who) { @tell(who, ending) }
+  @entrants[who].has_left = true
+}
+
+fn Model.tell(edit self, who: Size, phase: Phase) {
+  gesture = @entrants[who].gesture else return
+  state = if @entrants[who].recogniser is :custom(custom) { some(custom.state) } else { none }
+  name = @entrants[who].name
+  @news.push(News { gesture, name, phase, time: @clock, touches: @touches(who), state })
+}
+
+// An entrant is out as soon as one of its presses is another's.
+fn Model.is_live(self, who: Size) -> Bool {
+  not @entrants[who].has_left
+    and @entrants[who].presses.all(press => (@presses[press].winner else who) == who)
+}
+
+fn Model.is_spent(self, who: Size) -> Bool {
+  not @entrants[who].is_deferring
+    and @entrants[who].deadline is none
+    and @touches(who).all(touch => not touch.is_down)
+}
+
+fn Model.live(self) -> List<Size> {
+  var live = List<Size>()
+  for who in 0..@entrants.size {
+    if @is_live(who) { live.push(who) }
+  }
+
+  live
+}
+
+fn Model.holders(self, press: Size) -> List<Size> {
+  @live().filter(who => @entrants[who].presses.has(press))
+}
+
+fn Model.touches(self, who: Size) -> List<Touch> {
+  @entrants[who].presses.map(press => @presses[press].touch)
+}
+
+fn has_room(entrant: Entrant) -> Bool {
+  match entrant.recogniser {
+    :tap(tap) => entrant.presses.size < tap.count
+    :hold(_) | :drag(_) => false
+    :pinch(_) => true
+    :custom(custom) => entrant.presses.size < custom.max_presses
+  }
+}
+
+// Squares of whole numbers are exact, so there's no doubt about a distance that's on the limit.
+fn is_within(limit: F64, a: Point, b: Point) -> Bool {
+  (a.x - b.x) * (a.x - b.x) + (a.y - b.y) * (a.y - b.y) <= limit * limit
+}
+
+fn has_strayed(turn: Turn, slop: F64) -> Bool {
+  not turn.touches.all(touch => is_within(slop, touch.start, touch.position))
+}
+
+fn as_tap(tap: Tap, turn: Turn) -> Reply {
+  if turn.cause == :deadline or has_strayed(turn, tap.slop) { return Reply { decision: :withdraw } }
+  if turn.cause is :pressed(touch) {
+    overlaps = turn.touches.any(other => other != touch and other.is_down)
+    if overlaps or not is_within(tap.max_separation, turn.touches[0].start, touch.start) {
+      return Reply { decision: :release(touch.press) }
+    }
+
+    return Reply { decision: :wait, timer: :start(tap.max_duration) }
+  }
+
+  if turn.touches.any(touch => touch.is_down) { return Reply { decision: :wait } }
+  if turn.touches.size == tap.count { return Reply { decision: :defer, timer: :stop } }
+  Reply { decision: :wait, timer: :start(tap.max_gap) }
+}
+
+fn as_hold(hold: Hold, turn: Turn) -> Reply {
+  if turn.has_begun or turn.cause == :deadline { return Reply { decision: :claim } }
+  if turn.cause is :pressed(_) { return Reply { decision: :wait, timer: :start(hold.delay) } }
+  is_held = turn.touches[0].is_down and not has_strayed(turn, hold.slop)
+  Reply { decision: if is_held { :wait } else { :withdraw } }
+}
+
+fn as_drag(drag: Drag, turn: Turn) -> Reply {
+  var (start, along_axis) = (turn.touches[0].start, turn.touches[0].position)
+  if drag.axis == :horizontal { along_axis.y = start.y }
+  if drag.axis == :vertical { along_axis.x = start.x }
+  Reply { decision: if is_within(drag.slop, start, along_axis) { :wait } else { :claim } }
+}
+
+fn as_pinch(pinch: Pinch, turn: Turn) -> Reply {
+  fingers = turn.touches.size
+  has_won = turn.has_begun or (fingers >= pinch.min_pointers and has_strayed(turn, pinch.slop))
+  if turn.cause is :lifted(touch) {
+    is_over = has_won and fingers - 1 < pinch.min_pointers
+    return Reply { decision: if is_over { :finish } else { :release(touch.press) } }
+  }
+
+  if has_won { return Reply { decision: :claim } }
+  Reply { decision: if fingers >= max(2, pinch.min_pointers) { :defer } else { :wait } }
+}
+
+test "the arena reports what the model does" (seed: Int) {
+  var rng = random.new(seed), arena = Arena<Role, Actor>.new(), model = Model {}
+  var gestures = List<GestureId>()
+  for input in random_session(edit rng, 150) {
+    var news = List<News>()
+    for report in give(edit arena, input) {
+      if report.phase == :began { gestures.push(report.gesture) }
+      gesture = gestures.find(report.gesture) else panic("a gesture begins before all else")
+      news.push(News {
+        gesture,
+        name: report.name,
+        phase: report.phase,
+        time: report.time,
+        touches: report.touches,
+        state: report.state,
+      })
+    }
+
+    expect news == model.give(input)
+    expect arena.now() == input.time and arena.is_idle() == model.live().is_empty()
+    expect arena.next_deadline()
+      == model.live().filter_map(who => model.entrants[who].deadline).min()
+  }
+}
