@@ -1,10 +1,6 @@
 // The built-in recognisers, alone and against each other.
-import gestures { Contestant, Drag, Hold, Pinch, Point, Recogniser, Tap, Time }
-import ./helpers { Screen, Script, at, origin, pair }
-
-fn named(name: Str, take recogniser: Recogniser<Script>) -> Contestant<Text, Script> {
-  Contestant { name, recogniser }
-}
+import gestures { Contestant, Drag, Hold, Pinch, Point, Tap, Time }
+import ./helpers { Screen, Script, at, named, origin, pair }
 
 const hold = named("hold", :hold(Hold {}))
 const drag = named("drag", :drag(Drag {}))
@@ -124,6 +120,12 @@ test "a tap far from the last one can start its own double tap" {
     == ["250 double began [1, 1]", "250 double ended [1, 1]"]
 
   expect screen.advance(1s) == ["350 tap began [1]", "350 tap ended [1]"]
+}
+
+test "a row of taps can't creep away from its first" {
+  var screen = Screen {}
+  for n in 0..3 { expect screen.tap(100ms * n, at(30 * n, 0), [triple]) == [] }
+  expect screen.advance(1s) == []
 }
 
 test "fingers that are down together are no double tap" {

@@ -1,11 +1,17 @@
 // A scripted recogniser, and a short way to say what an arena reports.
-import gestures { Arena, Contestant, Custom, Decision, Event, Point, Reply, Report, Time, Turn }
+import gestures {
+  Arena, Contestant, Custom, Decision, Event, Point, Recogniser, Reply, Report, Time, Turn,
+}
 
 // The replies that a recogniser will give, in order. When they run out, it waits.
 pub type Script = List<Reply>
 
 pub fn follow_script(edit script: Script, _turn: Turn) -> Reply {
   if script.is_empty() { Reply { decision: :wait } } else { script.remove(0) }
+}
+
+pub fn named(name: Str, take recogniser: Recogniser<Script>) -> Contestant<Text, Script> {
+  Contestant { name, recogniser }
 }
 
 pub fn scripted(name: Str, decisions: [Decision]) -> Contestant<Text, Script> {

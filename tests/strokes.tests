@@ -1,0 +1,88 @@
+// What someone at the screen would expect of the built-in recognisers, with their default
+// thresholds. It's worked out from the shape of each stroke, with no idea of turns or rivals, so it
+// would show a mistake that the package and the model share.
+import gestures { Arena, Contestant, Drag, Event, Hold, Pinch, PointerId, Report, Tap, Time }
+import random { Rng }
+import ./helpers { Screen, Script, at, follow_script, named }
+import ./random_input { pick }
+
+data Timed { time: Time, event: Event<Text, Script> }
+
+// Adds a stroke's events, and returns the beginning and the ending that it should get.
+fn add_stroke(edit rng: Rng, edit events: List<Timed>, pointer: PointerId) -> List<Text> {
+  var contestants: List<Contestant<Text, Script>> = [
+    named("tap", :tap(Tap {})),
+    named("hold", :hold(Hold {})),
+    named("drag", :drag(Drag {})),
+  ]
+
+  rng.shuffle(edit contestants)
+  landed = 1ms * rng.below(600)
+  events.push(Timed { time: landed, event: :press(pointer, at(0, 0), contestants) })
+
+  var time = landed, strayed: Time? = none
+  for moves_left in reverse 0..1 + rng.below(4) {
+    time += pick(edit rng, [0ms, 1ms, 249ms, 250ms])
+    (x, y) = (pick(edit rng, [0, 0, 5, -8, 9]), pick(edit rng, [0, 0, 0, 6]))
+    event: Event<Text, Script> = if moves_left > 0 {
+      :move(pointer, at(x, y))
+    } else {
+      :lift(pointer, at(x, y))
+    }
+
+    events.push(Timed { time, event })
+    if strayed is none and x * x + y * y > 8 * 8 { strayed = time }
+  }
+
+  (name, began) = match strayed {
+    some(moment) if moment < landed + 500ms => ("drag", moment)
+    _ if time >= landed + 500ms => ("hold", landed + 500ms)
+    else => ("tap", time)
+  }
+
+  ["{began.ms()} {name} began [{pointer}]", "{time.ms()} {name} ended [{pointer}]"]
+}
+
+test "every stroke is a tap, a hold or a drag, whatever the other fingers do" (seed: Int) {
+  var rng = random.new(seed), events = List<Timed>(), expected = List<Text>()
+  for pointer in 0..5 { expected.append(add_stroke(edit rng, edit events, pointer)) }
+  events.sort_by(timed => timed.time)
+
+  var screen = Screen {}, reports = List<Text>()
+  for timed in events { reports.append(screen.feed(timed.time, timed.event)) }
+  expect reports.filter(report => not report.contains("moved")).sorted() == expected.sorted()
+  expect screen.arena.is_idle()
+}
+
+test "no quick tap is lost or counted twice, whatever it competes with" (seed: Int) {
+  var rng = random.new(seed)
+  var rivals: List<Contestant<Text, Script>> = [
+    named("double", :tap(Tap { count: 2 })),
+    named("triple", :tap(Tap { count: 3 })),
+    named("hold", :hold(Hold {})),
+    named("drag", :drag(Drag {})),
+    named("map", :pinch(Pinch { min_pointers: 1 })),
+  ]
+
+  var arena = Arena<Text, Script>.new(), reports = List<Report<Text, Script>>()
+  var time = 0ms, landings = List<Time>()
+  for _ in 0..20 {
+    rng.shuffle(edit rivals)
+    var contestants = copy rivals[..rng.below(rivals.size + 1)]
+    contestants.insert(rng.below(contestants.size + 1), named("tap", :tap(Tap {})))
+
+    place = at(pick(edit rng, [0, 0, 40, 41]), 0)
+    time += pick(edit rng, [1ms, 100ms, 299ms, 300ms])
+    landings.push(time)
+    reports.append(arena.feed(time, :press(1, place, contestants), follow_script))
+    time += pick(edit rng, [0ms, 50ms, 499ms])
+    reports.append(arena.feed(time, :lift(1, place), follow_script))
+  }
+
+  // The last tap has to wait for the longest gap at most.
+  reports.append(arena.advance(time + 300ms, follow_script))
+  ended = reports.filter(report => report.phase == :ended)
+  counted = ended.flat_map(report => report.touches.map(touch => touch.pressed_at))
+  expect counted.sorted() == landings and arena.is_idle()
+  expect ended.all(report => report.name == ["tap", "double", "triple"][report.touches.size - 1])
+}
