@@ -18,7 +18,7 @@ type Contest<Name: Owned + Copy + Equal, State: Owned + Copy> {
   claim winners_match(@returned + @reports, @attempts, @press_count)
   claim gestures_have_no_rivals(@attempts, @press_count)
 
-  // `begin` and `release` leave it to their callers to end a gesture that has nothing left to wait
+  // `begin` and `release` leave it to their callers to end an attempt that has nothing left to wait
   // for.
   claim every method except [begin, release] {
     if (old self).none_hangs() { @none_hangs() }
@@ -107,6 +107,11 @@ fn Contest.offer(
   }
 
   claim @attempts.size == old @attempts.size
+
+  // A new attempt has no press to wait for until it has had this turn.
+  claim if every other, before in old @attempts { other == at or not before.hangs() } {
+    @none_hangs()
+  }
 
   edit attempt = @attempts[at]
   has_begun = attempt.stage == :running
@@ -202,6 +207,7 @@ fn Contest.cancel_all(edit self) {
 
 fn Contest.close_round(edit self) -> List<Report<Name, State>> {
   claim identical(@returned, old @returned + result) and @is_between_rounds()
+  claim @is_settled()
 
   while @attempts.find_where(attempt => @is_unopposed(attempt)) is some(at) {
     invariant if (old self).none_hangs() { @none_hangs() }
@@ -219,6 +225,8 @@ fn Contest.close_round(edit self) -> List<Report<Name, State>> {
 }
 
 fn Contest.is_unopposed(self, claimant: Attempt<Name, State>) -> Bool {
+  claim result == (claimant.stage == :deferred and not is_held_up(claimant, @attempts))
+
   claimant.stage == :deferred and not @attempts.any(rival => rival.is_ahead_of(claimant))
 }
 

@@ -70,7 +70,7 @@ Refusal is Shown {
 pub type Arena<Name: Owned + Copy + Equal, State: Owned + Copy = NoCustom> {
   contest: Contest<Name, State>,
 }
-  claim @contest.is_between_rounds() and @contest.none_hangs()
+  claim @contest.is_between_rounds() and @contest.none_hangs() and @contest.is_settled()
   claim @contest.is_nothing_due(@contest.now)
 
 pub fn Arena.new() -> Arena<Name, State> { Arena { contest: Contest {} } }

@@ -19,6 +19,7 @@ pub data Outcome {
   reports: List<Report<Int, Script>>,
   down: Set<PointerId>,  // By the events that were accepted, and not by the arena's own account.
   next_deadline: Time?,
+  is_idle: Bool,
 }
 
 // Makes any calls on a new arena.
@@ -26,7 +27,7 @@ pub fn play(calls: [Call]) -> Outcome {
   claim no_press_has_two_winners(result.reports)
   claim every gesture: GestureId { life(result.reports, gesture) != :broken }
   claim if result.down.is_empty() and result.next_deadline is none {
-    every gesture: GestureId { life(result.reports, gesture) != :open }
+    result.is_idle and every gesture: GestureId { life(result.reports, gesture) != :open }
   }
 
   var arena = Arena<Int, Script>.new(), reports = List<Report<Int, Script>>()
@@ -58,7 +59,7 @@ pub fn play(calls: [Call]) -> Outcome {
     gestures.nothing_is_left_open(arena)
   }
 
-  Outcome { reports, down, next_deadline: arena.next_deadline() }
+  Outcome { reports, down, next_deadline: arena.next_deadline(), is_idle: arena.is_idle() }
 }
 
 // An extra tick before a call changes neither the reports nor the arena that's left. So any number

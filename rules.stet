@@ -124,13 +124,39 @@ spec fn Attempt.follows(self, pointer: PointerId) -> Bool {
   any touch in @touches { touch.is_down and touch.pointer == pointer }
 }
 
-// A gesture hangs if nothing is to come that could end it.
+// A gesture or an undecided attempt hangs if nothing is to come that could end it.
 spec fn Attempt.hangs(self) -> Bool {
-  @stage == :running and @deadline is none and every touch in @touches { not touch.is_down }
+  @stage is :waiting | :running
+    and @deadline is none
+    and every touch in @touches { not touch.is_down }
 }
 
 spec fn Contest.none_hangs(self) -> Bool {
   every attempt in @attempts { not attempt.hangs() }
+}
+
+// Whether this attempt would be ahead of a deferred claim, if they were rivals.
+spec fn Attempt.outranks(self, claimant: Attempt<Name, State>) -> Bool {
+  @touches.size > claimant.touches.size
+    or (@touches.size == claimant.touches.size and (@stage == :waiting or @id < claimant.id))
+}
+
+spec fn is_held_up<Name: Owned + Copy + Equal, State: Owned + Copy>(
+  claimant: Attempt<Name, State>,
+  attempts: [Attempt<Name, State>],
+) -> Bool {
+  any rival in attempts {
+    rival.stage != :over
+      and share_a_press(rival.touches, claimant.touches)
+      and rival.outranks(claimant)
+  }
+}
+
+// No deferred claim is kept waiting once there's no rival ahead of it.
+spec fn Contest.is_settled(self) -> Bool {
+  every attempt in @attempts {
+    if attempt.stage == :deferred { is_held_up(attempt, @attempts) }
+  }
 }
 
 pub spec fn Arena.is_nothing_due(self, time: Time) -> Bool { @contest.is_nothing_due(time) }
@@ -145,12 +171,37 @@ internal proof fn nothing_is_left_open<Name: Owned + Copy + Equal, State: Owned 
   arena: Arena<Name, State>,
 ) {
   require arena.next_deadline() is none, every pointer: PointerId { not arena.follows(pointer) }
-  claim every gesture: GestureId { life(arena.history(), gesture) != :open }
+  claim arena.is_idle() and every gesture: GestureId { life(arena.history(), gesture) != :open }
 
-  prove every attempt in arena.contest.attempts {
+  spec attempts = arena.contest.attempts
+  prove every attempt in attempts {
     every touch in attempt.touches {
       if touch.is_down { arena.follows(touch.pointer) }
     }
+  }
+
+  // Only deferred claims could be left, and the foremost of them would have been granted.
+  prove every attempt in attempts { attempt.stage == :deferred }
+  if attempts.size > 0 { prove not is_held_up(attempts[foremost(attempts)], attempts) }
+}
+
+// Deferred claims can't wait for each other in a circle, since one of them is outranked by none.
+spec fn foremost<Name: Owned + Copy + Equal, State: Owned + Copy>(
+  attempts: [Attempt<Name, State>],
+) -> Int {
+  require attempts.size > 0
+  claim 0 <= result < attempts.size
+  claim every attempt in attempts {
+    attempt.stage == :waiting or not attempt.outranks(attempts[result])
+  }
+
+  last = attempts.size - 1
+  if last == 0 { return 0 }
+  best = foremost(attempts[..last])
+  if attempts[last].stage != :waiting and attempts[last].outranks(attempts[best]) {
+    last
+  } else {
+    best
   }
 }
 
