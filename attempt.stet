@@ -100,6 +100,7 @@ fn Attempt.ask(
 
 fn Attempt.report(edit self, phase: Phase, time: Time) -> Report<Name, State> {
   claim result.gesture == @id and result.phase == phase and identical(result.touches, @touches)
+  claim result.time == time
   claim identical(self, Attempt { ..old self, motion: @motion })
 
   Report {

@@ -17,6 +17,7 @@ type Contest<Name: Owned + Copy + Equal, State: Owned + Copy> {
   claim no_press_has_two_winners(@returned + @reports)
   claim winners_match(@returned + @reports, @attempts, @press_count)
   claim gestures_have_no_rivals(@attempts, @press_count)
+  claim are_between(@reports, @now, @now)
 
   // `begin` and `release` leave it to their callers to end an attempt that has nothing left to wait
   // for.
@@ -173,6 +174,7 @@ fn Contest.fire(edit self, deadline: Time, step: pure fn(edit State, Turn) -> Re
     if attempt.deadline is some(own) { own >= deadline }
   }
 
+  proved require @reports.is_empty()
   claim @now == deadline and @is_nothing_due(deadline)
 
   @now = deadline
@@ -207,7 +209,7 @@ fn Contest.cancel_all(edit self) {
 
 fn Contest.close_round(edit self) -> List<Report<Name, State>> {
   claim identical(@returned, old @returned + result) and @is_between_rounds()
-  claim @is_settled()
+  claim @is_settled() and are_between(result, @now, @now)
 
   while @attempts.find_where(attempt => @is_unopposed(attempt)) is some(at) {
     invariant if (old self).none_hangs() { @none_hangs() }

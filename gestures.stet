@@ -91,6 +91,12 @@ pub fn Arena.feed(
     identical(self, old self)
   }
 
+  claim if succeeds {
+    @now() == time
+      and are_in_time_order(result)
+      and are_between(result, (old self).first_due(time), time)
+  }
+
   claim if succeeds { @is_nothing_due(time) }
   claim every pointer: PointerId {
     if succeeds and @follows(pointer) {
@@ -119,6 +125,9 @@ pub fn Arena.advance(
   claim @is_nothing_due(time)
   claim identical(self, (old self).advanced(time, step))
   claim if (old self).now() <= time { @now() <= time }
+  claim (old self).now() <= @now()
+  claim are_in_time_order(result) and are_between(result, (old self).first_due(time), @now())
+  claim if (old self).is_nothing_due(time) { result.is_empty() and identical(self, old self) }
   claim terminates
   claim every pointer: PointerId {
     if @follows(pointer) { (old self).follows(pointer) }
@@ -127,6 +136,13 @@ pub fn Arena.advance(
   var reports = List<Report<Name, State>>()
   while @next_deadline() is some(deadline) and deadline <= time {
     invariant identical(@advanced(time, step), (old self).advanced(time, step))
+    invariant are_in_time_order(reports)
+      and are_between(reports, (old self).first_due(time), @now())
+    invariant identical(self, old self) or (old self).first_due(time) <= @now()
+    invariant if (old self).is_nothing_due(time) {
+      reports.is_empty() and identical(self, old self)
+    }
+
     decreases time.micros() - @now().micros()
 
     reports.append(@deadline_round(deadline, step))
@@ -144,6 +160,12 @@ pub fn Arena.reset(
 ) -> List<Report<Name, State>> {
   claim identical(@history(), (old self).history() + result)
   claim @is_idle() and every gesture: GestureId { life(@history(), gesture) != :open }
+  claim @now() == time and are_in_time_order(result)
+  claim if (old self).now() <= time {
+    are_between(result, (old self).first_due(time), time)
+  } else {
+    are_between(result, (old self).now(), (old self).now())
+  }
 
   earlier = @advance(time, step)
   earlier + @reset_round(time)
@@ -175,6 +197,7 @@ fn Arena.event_round(
   step: pure fn(edit State, Turn) -> Reply,
 ) -> List<Report<Name, State>> {
   proved require @is_nothing_due(time)
+  claim @now() == time and are_between(result, time, time)
 
   @contest.now = time
   match event {
@@ -193,7 +216,7 @@ fn Arena.deadline_round(
   step: pure fn(edit State, Turn) -> Reply,
 ) -> List<Report<Name, State>> {
   proved require @next_deadline() == deadline
-  claim @now() == deadline
+  claim @now() == deadline and are_between(result, deadline, deadline)
 
   @contest.fire(deadline, step)
   @contest.close_round()
@@ -202,8 +225,9 @@ fn Arena.deadline_round(
 fn Arena.reset_round(edit self, time: Time) -> List<Report<Name, State>> {
   @contest.now = max(@contest.now, time)
   @contest.cancel_all()
+  reports = @contest.close_round()
   @contest.now = time
-  @contest.close_round()
+  reports
 }
 
 fn Arena.refusal(self, time: Time, event: Event<Name, State>) -> Refusal? {

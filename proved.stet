@@ -4,7 +4,8 @@
 // recogniser that follows a script of replies. Whatever a custom recogniser replies, some script
 // gives the same replies, so the proofs cover them all.
 import ./gestures {
-  Arena, Event, GestureId, PointerId, Reply, Report, Time, Turn, life, no_press_has_two_winners,
+  Arena, Event, GestureId, PointerId, Reply, Report, Time, Turn, are_in_time_order, life,
+  no_press_has_two_winners,
 }
 
 pub type Script = List<Reply>
@@ -20,20 +21,24 @@ pub data Outcome {
   down: Set<PointerId>,  // By the events that were accepted, and not by the arena's own account.
   next_deadline: Time?,
   is_idle: Bool,
+  was_rewound: Bool,  // Whether a reset put the clock back.
 }
 
 // Makes any calls on a new arena.
 pub fn play(calls: [Call]) -> Outcome {
   claim no_press_has_two_winners(result.reports)
   claim every gesture: GestureId { life(result.reports, gesture) != :broken }
+  claim result.was_rewound or are_in_time_order(result.reports)
   claim if result.down.is_empty() and result.next_deadline is none {
     result.is_idle and every gesture: GestureId { life(result.reports, gesture) != :open }
   }
 
   var arena = Arena<Int, Script>.new(), reports = List<Report<Int, Script>>()
-  var down = Set<PointerId>()
+  var down = Set<PointerId>(), was_rewound = false
   for call in calls {
     invariant identical(arena.history(), reports)
+    invariant was_rewound or are_in_time_order(reports)
+    invariant was_rewound or every report in reports { report.time <= arena.now() }
     invariant every pointer: PointerId {
       if arena.follows(pointer) { down.has(pointer) }
     }
@@ -49,6 +54,7 @@ pub fn play(calls: [Call]) -> Outcome {
       }
       :advance(time) => reports.append(arena.advance(time, follow_script))
       :reset(time) => {
+        if time < arena.now() { was_rewound = true }
         reports.append(arena.reset(time, follow_script))
         down = Set()
       }
@@ -59,7 +65,50 @@ pub fn play(calls: [Call]) -> Outcome {
     gestures.nothing_is_left_open(arena)
   }
 
-  Outcome { reports, down, next_deadline: arena.next_deadline(), is_idle: arena.is_idle() }
+  Outcome {
+    reports,
+    down,
+    next_deadline: arena.next_deadline(),
+    is_idle: arena.is_idle(),
+    was_rewound,
+  }
+}
+
+// However late a tick is, it first reports what a tick at the next deadline would have, all at that
+// deadline's time. The rest is what it would report after that tick, so the same goes for each
+// later deadline. By the next law, it also goes for the deadlines that an event or a reset fires.
+pub fn deadline_keeps_its_time(arena: Arena<Int, Script>, time: Time) -> ProofOnly<Bool> {
+  claim result
+
+  match arena.next_deadline() {
+    some(deadline) if deadline <= time => late_tick(arena, deadline, time, follow_script)
+    else => {
+      var ticked = copy arena
+      reports = ticked.advance(time, follow_script)
+      proof_only(reports.is_empty() and identical(ticked, arena))
+    }
+  }
+}
+
+fn late_tick(
+  arena: Arena<Int, Script>,
+  deadline: Time,
+  time: Time,
+  step: pure fn(edit Script, Turn) -> Reply,
+) -> ProofOnly<Bool> {
+  proved require arena.next_deadline() == deadline and deadline <= time
+  claim result
+
+  var late = copy arena, punctual = copy arena
+  reports = late.advance(time, step)
+  first = punctual.advance(deadline, step)
+  rest = punctual.advance(time, step)
+  proof ticks_merge(arena, deadline, time, step)
+  proof_only(
+    identical(reports, first + rest)
+      and (every report in first { report.time == deadline })
+      and every report in rest { report.time > deadline },
+  )
 }
 
 // An extra tick before a call changes neither the reports nor the arena that's left. So any number

@@ -159,6 +159,25 @@ spec fn Contest.is_settled(self) -> Bool {
   }
 }
 
+pub spec fn are_between<Name: Owned + Copy + Equal, State: Owned + Copy>(
+  reports: [Report<Name, State>],
+  earliest: Time,
+  latest: Time,
+) -> Bool {
+  every report in reports { earliest <= report.time <= latest }
+}
+
+pub spec fn are_in_time_order<Name: Owned + Copy + Equal, State: Owned + Copy>(
+  reports: [Report<Name, State>],
+) -> Bool {
+  every at in 1..reports.size { reports[at - 1].time <= reports[at].time }
+}
+
+// When the first thing happens in a call for this time: at the next deadline, or else at the time.
+pub spec fn Arena.first_due(self, time: Time) -> Time {
+  if @next_deadline() is some(deadline) { min(deadline, time) } else { time }
+}
+
 pub spec fn Arena.is_nothing_due(self, time: Time) -> Bool { @contest.is_nothing_due(time) }
 
 spec fn Contest.is_nothing_due(self, time: Time) -> Bool {
