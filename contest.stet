@@ -39,6 +39,7 @@ type Contest<Name: Owned + Copy + Equal, State: Owned + Copy> {
 type Entry = declined | contested | won
 
 const earliest_time = Duration.from_ms(Int.min_value())
+const latest_time = Duration.from_ms(Int.max_value())
 
 fn Contest.press(
   edit self,
@@ -177,8 +178,30 @@ fn Contest.fire(edit self, deadline: Time, step: pure fn(edit State, Turn) -> Re
   proved require @reports.is_empty()
   claim @now == deadline and @is_nothing_due(deadline)
 
+  // A recogniser is told the time of its deadline, however late the tick was.
+  claim before Recogniser.reply(_, turn, _) { turn.cause is :deadline and turn.time == deadline }
+
+  // No gesture misses its turn, and no other deadline is disturbed.
+  claim every attempt in old @attempts {
+    if attempt.stage == :running and attempt.deadline == deadline { mentions(@reports, attempt.id) }
+  }
+
+  claim @attempts.size == old @attempts.size
+  claim every at, before in old @attempts {
+    before.deadline == deadline or @attempts[at].is_unchanged_or_beaten(before)
+  }
+
   @now = deadline
   for at in 0..@attempts.size {
+    invariant @attempts.size == old @attempts.size
+    invariant every other, before in old @attempts {
+      if other >= at or before.deadline != deadline {
+        @attempts[other].is_unchanged_or_beaten(before)
+      } else {
+        before.stage != :running or mentions(@reports, before.id)
+      }
+    }
+
     invariant every other, attempt in @attempts {
       if attempt.stage != :over and attempt.deadline is some(own) {
         own > deadline or (own == deadline and other >= at)
@@ -239,10 +262,23 @@ fn Contest.apply(edit self, at: Size, reply: Reply) {
     deadline > @now or (old @attempts)[at].deadline == deadline
   }
 
+  // The deadline is the one that the recogniser asked for.
+  claim @attempts[at].deadline == match reply.timer {
+    :keep => (old @attempts)[at].deadline
+    :stop => none
+    :start(delay) => if @now < latest_time { some(@now + delay) } else { none }
+  }
+
+  // A gesture's turn is always reported.
+  claim if (old @attempts)[at].stage == :running { mentions(@reports, (old @attempts)[at].id) }
+  claim every gesture: GestureId {
+    if mentions(old @reports, gesture) { mentions(@reports, gesture) }
+  }
+
   // It ends the attempt if its turn left it hanging, and revives no other.
   claim @attempts.size == old @attempts.size and not @attempts[at].hangs()
   claim every other, before in old @attempts {
-    other == at or identical(@attempts[other], before) or @attempts[other].stage == :over
+    other == at or @attempts[other].is_unchanged_or_beaten(before)
   }
 
   claim every pointer: PointerId {
@@ -287,6 +323,14 @@ fn Contest.apply(edit self, at: Size, reply: Reply) {
 
 fn Contest.release(edit self, at: Size, press: PressId) {
   proved require at < @attempts.size
+  claim identical(@attempts, (old @attempts).with_item_at(at, @attempts[at]))
+  claim every pointer: PointerId {
+    if @attempts[at].follows(pointer) { (old @attempts)[at].follows(pointer) }
+  }
+
+  claim every other: PressId {
+    if (old self).is_unwon(other) { @is_unwon(other) }
+  }
 
   // The last press stays in the list, so that the gesture's ending says where it was.
   if @attempts[at].touches.all(touch => touch.press == press) {
@@ -320,6 +364,16 @@ fn Contest.begin(edit self, at: Size) {
     }
   }
 
+  claim every other, before in old @attempts {
+    other == at or @attempts[other].is_unchanged_or_beaten(before)
+  }
+
+  claim every press: PressId {
+    if (old self).is_unwon(press) and not holds((old @attempts)[at].touches, press) {
+      @is_unwon(press)
+    }
+  }
+
   if @attempts[at].stage == :running { return }
   put_out_rivals(edit @attempts, at, @attempts[at].touches)
   @attempts[at].stage = :running
@@ -331,6 +385,10 @@ fn Contest.stop(edit self, at: Size, ending: Phase) {
   proved require at < @attempts.size and ending is :ended | :cancelled
   claim identical(@attempts, (old @attempts).with_item_at(at, @attempts[at]))
     and @attempts[at].stage == :over
+
+  claim every press: PressId {
+    if (old self).is_unwon(press) { @is_unwon(press) }
+  }
 
   if @attempts[at].stage == :running { @reports.push(@attempts[at].report(ending, @now)) }
   @attempts[at].stage = :over

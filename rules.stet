@@ -67,6 +67,18 @@ pub spec fn no_press_has_two_winners<Name: Owned + Copy + Equal, State: Owned + 
   }
 }
 
+spec fn mentions<Name: Owned + Copy + Equal, State: Owned + Copy>(
+  reports: [Report<Name, State>],
+  gesture: GestureId,
+) -> Bool {
+  any report in reports { report.gesture == gesture }
+}
+
+// All that a rival's turn can do to an attempt. It can do nothing to a gesture.
+spec fn Attempt.is_unchanged_or_beaten(self, before: Attempt<Name, State>) -> Bool {
+  identical(self, before) or (before.stage != :running and @stage == :over)
+}
+
 spec fn Attempt.contests(self, press: PressId) -> Bool {
   @stage != :over and holds(@touches, press)
 }
