@@ -232,7 +232,15 @@ fn Contest.cancel_all(edit self) {
 
 fn Contest.close_round(edit self) -> List<Report<Name, State>> {
   claim identical(@returned, old @returned + result) and @is_between_rounds()
-  claim @is_settled() and are_between(result, @now, @now)
+  claim are_between(result, @now, @now)
+
+  // A deferred claim is granted once no rival is ahead of it, and no sooner.
+  claim @is_settled()
+  claim before Contest<Name, State>.begin(contest, at) {
+    contest.attempts.get(at) is some(claimant)
+      and claimant.stage == :deferred
+      and not is_held_up(claimant, contest.attempts)
+  }
 
   while @attempts.find_where(attempt => @is_unopposed(attempt)) is some(at) {
     invariant if (old self).none_hangs() { @none_hangs() }
@@ -291,6 +299,20 @@ fn Contest.apply(edit self, at: Size, reply: Reply) {
         and not (reply.decision is :claim | :finish and holds((old @attempts)[at].touches, press)) {
       @is_unwon(press)
     }
+  }
+
+  // Nobody begins a gesture, or is put out, on a turn that makes no claim.
+  claim if reply.decision is not :claim | :finish {
+    identical(@attempts, (old @attempts).with_item_at(at, @attempts[at]))
+      and ((old @attempts)[at].stage == :running
+        or (@attempts[at].stage != :running and identical(@reports, old @reports)))
+  }
+
+  // A claim is deferred when the recogniser asks for that, and never otherwise.
+  claim match reply.decision {
+    :defer => (old @attempts)[at].stage == :running or @attempts[at].stage == :deferred
+    :release(_) => (old @attempts)[at].stage == :deferred or @attempts[at].stage != :deferred
+    else => @attempts[at].stage != :deferred
   }
 
   // A claim is never refused, or granted in part.
