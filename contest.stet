@@ -242,7 +242,27 @@ fn Contest.close_round(edit self) -> List<Report<Name, State>> {
       and not is_held_up(claimant, contest.attempts)
   }
 
+  // It loses no report, and no gesture's deadline.
+  claim every gesture: GestureId {
+    if mentions(old @reports, gesture) { mentions(result, gesture) }
+  }
+
+  claim every gesture: GestureId {
+    every time: Time {
+      if (old self).has_deadline(gesture, time) { @has_deadline(gesture, time) }
+    }
+  }
+
   while @attempts.find_where(attempt => @is_unopposed(attempt)) is some(at) {
+    invariant every gesture: GestureId {
+      if mentions(old @reports, gesture) { mentions(@reports, gesture) }
+    }
+
+    invariant @attempts.size == old @attempts.size
+    invariant every other, earlier in old @attempts {
+      earlier.stage != :running or identical(@attempts[other], earlier)
+    }
+
     invariant if (old self).none_hangs() { @none_hangs() }
     decreases @attempts.count(attempt => attempt.stage == :deferred)
 

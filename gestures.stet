@@ -133,8 +133,12 @@ pub fn Arena.advance(
     if @follows(pointer) { (old self).follows(pointer) }
   }
 
+  // A gesture is reported at its deadline, or else that's still to come.
+  claim @keeps_deadlines_of(old self, result)
+
   var reports = List<Report<Name, State>>()
   while @next_deadline() is some(deadline) and deadline <= time {
+    invariant @keeps_deadlines_of(old self, reports)
     invariant identical(@advanced(time, step), (old self).advanced(time, step))
     invariant are_in_time_order(reports)
       and are_between(reports, (old self).first_due(time), @now())
@@ -217,6 +221,13 @@ fn Arena.deadline_round(
 ) -> List<Report<Name, State>> {
   proved require @next_deadline() == deadline
   claim @now() == deadline and are_between(result, deadline, deadline)
+  claim every gesture: GestureId {
+    every own: Time {
+      if (old self).has_deadline(gesture, own) {
+        if own == deadline { mentions(result, gesture) } else { @has_deadline(gesture, own) }
+      }
+    }
+  }
 
   @contest.fire(deadline, step)
   @contest.close_round()

@@ -185,6 +185,32 @@ pub spec fn are_in_time_order<Name: Owned + Copy + Equal, State: Owned + Copy>(
   every at in 1..reports.size { reports[at - 1].time <= reports[at].time }
 }
 
+// Whether a gesture is in progress, and its recogniser has asked for a turn at this time.
+pub spec fn Arena.has_deadline(self, gesture: GestureId, time: Time) -> Bool {
+  @contest.has_deadline(gesture, time)
+}
+
+spec fn Contest.has_deadline(self, gesture: GestureId, time: Time) -> Bool {
+  any attempt in @attempts {
+    attempt.id == gesture and attempt.stage == :running and attempt.deadline == time
+  }
+}
+
+pub spec fn Arena.keeps_deadlines_of(
+  self,
+  before: Arena<Name, State>,
+  reports: [Report<Name, State>],
+) -> Bool {
+  every gesture: GestureId {
+    every time: Time {
+      if before.has_deadline(gesture, time) {
+        @has_deadline(gesture, time)
+          or any report in reports { report.gesture == gesture and report.time == time }
+      }
+    }
+  }
+}
+
 // When the first thing happens in a call for this time: at the next deadline, or else at the time.
 pub spec fn Arena.first_due(self, time: Time) -> Time {
   if @next_deadline() is some(deadline) { min(deadline, time) } else { time }
