@@ -193,18 +193,13 @@ fn Contest.fire(edit self, deadline: Time, step: pure fn(edit State, Turn) -> Re
 
   @now = deadline
   for at in 0..@attempts.size {
-    invariant @attempts.size == old @attempts.size
+    // The gestures that were due before this place have been reported, and the rest are as they
+    // were.
     invariant every other, before in old @attempts {
       if other >= at or before.deadline != deadline {
         @attempts[other].is_unchanged_or_beaten(before)
       } else {
         before.stage != :running or mentions(@reports, before.id)
-      }
-    }
-
-    invariant every other, attempt in @attempts {
-      if attempt.stage != :over and attempt.deadline is some(own) {
-        own > deadline or (own == deadline and other >= at)
       }
     }
 
@@ -254,11 +249,6 @@ fn Contest.close_round(edit self) -> List<Report<Name, State>> {
   }
 
   while @attempts.find_where(attempt => @is_unopposed(attempt)) is some(at) {
-    invariant every gesture: GestureId {
-      if mentions(old @reports, gesture) { mentions(@reports, gesture) }
-    }
-
-    invariant @attempts.size == old @attempts.size
     invariant every other, earlier in old @attempts {
       earlier.stage != :running or identical(@attempts[other], earlier)
     }

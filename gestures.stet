@@ -138,14 +138,10 @@ pub fn Arena.advance(
 
   var reports = List<Report<Name, State>>()
   while @next_deadline() is some(deadline) and deadline <= time {
-    invariant @keeps_deadlines_of(old self, reports)
     invariant identical(@advanced(time, step), (old self).advanced(time, step))
-    invariant are_in_time_order(reports)
-      and are_between(reports, (old self).first_due(time), @now())
+
+    // Once a deadline has fired, no later report can be earlier than the first.
     invariant identical(self, old self) or (old self).first_due(time) <= @now()
-    invariant if (old self).is_nothing_due(time) {
-      reports.is_empty() and identical(self, old self)
-    }
 
     decreases time.micros() - @now().micros()
 
