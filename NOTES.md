@@ -12,7 +12,8 @@
 2. A claim on several presses takes all of them or none.
 3. A gesture begins once, may move, and then ends or is cancelled once. Nothing is heard of it after.
 4. No gesture is left hanging: it's over once its pointers have lifted and its deadline has passed,
-   or on reset.
+   or on reset. Nor is any other attempt, so the arena is then idle, and no deferred claim waits for
+   ever.
 5. Extra clock ticks between events change nothing. Deadlines fire in time order, each at its own time.
 6. An event that's refused changes nothing.
 
@@ -32,4 +33,5 @@ These hold whatever a custom recogniser replies.
   scale until they part, unless one comes or goes meanwhile.
 - Waiting, or releasing a press that it held, takes an attempt's deferred claim back.
 - Advancing to an earlier time does nothing. A reset at an earlier time cancels at `now()`.
+- Each later press in a row of taps has to land near the first, and not just near the one before.
 - An attempt keeps the thresholds that it started with, even if a press that joins it gives others.
