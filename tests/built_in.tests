@@ -1,5 +1,5 @@
 // The built-in recognisers, alone and against each other.
-import gestures { Contestant, Drag, Hold, Pinch, Point, Tap, Time }
+import gestures { Contestant, Custom, Drag, Hold, Pinch, Point, Tap, Time }
 import ./helpers { Screen, Script, at, named, origin, pair }
 
 const hold = named("hold", :hold(Hold {}))
@@ -214,4 +214,28 @@ test "a pinch that loses a finger while it waits for a rival doesn't begin with 
   for pointer in [1, 2] { _ = screen.feed(0ms, :press(pointer, origin, contestants)) }
   expect screen.feed(10ms, :lift(2, origin)) == []
   expect screen.feed(20ms, :press(3, origin, [pinch])) == ["20 pinch began [1, 3]"]
+}
+
+test "a flick begins a pinch that has a finger to spare, and the other finger carries on" {
+  var screen = Screen {}
+  contestants = [double, pan_zoom]
+
+  // The double tap holds two presses, so the pinch has to move.
+  _ = screen.tap(0ms, origin, contestants)
+  _ = screen.feed(100ms, :press(1, origin, contestants))
+  expect screen.feed(110ms, :press(2, at(50, 0), contestants)) == []
+  expect screen.feed(130ms, :lift(2, at(300, 0))) == ["130 map began [1, 2]"]
+  expect screen.feed(140ms, :move(1, at(1, 0))) == ["140 map moved [1]"]
+  expect screen.feed(200ms, :lift(1, origin)) == ["200 map ended [1]"]
+}
+
+test "a pinch that a flick began ends once too few fingers are down" {
+  var screen = Screen {}
+  rival = named("rival", :custom(Custom { state: [], max_presses: 3 }))
+  for pointer in 1..=3 {
+    _ = screen.feed(0ms, :press(pointer, origin, [pinch, rival]))
+  }
+
+  expect screen.feed(10ms, :lift(3, at(90, 0))) == ["10 pinch began [1, 2, 3]"]
+  expect screen.feed(20ms, :lift(2, origin)) == ["20 pinch ended [1, 2, 3]"]
 }
