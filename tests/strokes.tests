@@ -1,7 +1,9 @@
 // What someone at the screen would expect of the built-in recognisers, with their default
 // thresholds. It's worked out from the shape of each stroke, with no idea of turns or rivals, so it
 // would show a mistake that the package and the model share.
-import gestures { Arena, Contestant, Drag, Event, Hold, Pinch, PointerId, Report, Tap, Time }
+import gestures {
+  Arena, Contestant, Custom, Drag, Event, Hold, Pinch, PointerId, Report, Tap, Time,
+}
 import random { Rng }
 import ./helpers { Screen, Script, at, follow_script, named }
 import ./random_input { pick }
@@ -85,4 +87,42 @@ test "no quick tap is lost or counted twice, whatever it competes with" (seed: I
   counted = ended.flat_map(report => report.touches.map(touch => touch.pressed_at))
   expect counted.sorted() == landings and arena.is_idle()
   expect ended.all(report => report.name == ["tap", "double", "triple"][report.touches.size - 1])
+}
+
+test "a flick begins the same gestures whether or not a move comes before its lift" (seed: Int) {
+  var rng = random.new(seed)
+  var contestants: List<Contestant<Text, Script>> = [
+    named("tap", :tap(Tap {})),
+    named("double", :tap(Tap { count: 2 })),
+    named("hold", :hold(Hold {})),
+    named("drag", :drag(Drag {})),
+    named("pinch", :pinch(Pinch { min_pointers: 1 + rng.below(3) })),
+    named("undecided", :custom(Custom { state: [], max_presses: 1 + rng.below(4) })),
+  ]
+
+  rng.shuffle(edit contestants)
+  contestants.truncate(1 + rng.below(contestants.size))
+
+  var screen = Screen {}, time = 0ms, is_down = [false; 4]
+  for _ in 0..30 {
+    time += pick(edit rng, [10ms, 100ms])
+    pointer = rng.below(is_down.size)
+    if is_down[pointer] {
+      var abrupt = copy screen, gradual = copy screen
+      flick = abrupt.feed(time, :lift(pointer, at(90, 0)))
+      moved = gradual.feed(time, :move(pointer, at(90, 0)))
+      lifted = gradual.feed(time, :lift(pointer, at(90, 0)))
+      expect beginnings(flick) == beginnings(moved + lifted)
+
+      _ = screen.feed(time, :lift(pointer, at(0, 0)))
+    } else {
+      _ = screen.feed(time, :press(pointer, at(0, 0), contestants))
+    }
+
+    is_down[pointer] = not is_down[pointer]
+  }
+}
+
+fn beginnings(reports: [Text]) -> List<Text> {
+  reports.filter(report => report.contains("began")).sorted()
 }
