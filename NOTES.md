@@ -24,7 +24,8 @@ These hold whatever a custom recogniser replies.
   fingers that were down at a reset.
 - Pressing a pointer that's already down cancels its old press, whose lift must have been lost.
 - Cancelling one pointer cancels the whole of any gesture that has it down.
-- A lift counts as a move to where it happened, so a flick with no moves is still a drag.
+- A lift counts as a move to where it happened, so a flick with no moves is still a drag or a pinch.
+  A pinch that a flick began may go on listing one press that has lifted.
 - A gesture that takes a new press wins it at once.
 - A press stays won after its winner ends or releases it. It isn't contested again.
 - Each turn that a gesture survives is reported as a move, even a deadline or another finger landing.

@@ -84,13 +84,15 @@ fn Pinch.reply(self, turn: Turn) -> Reply {
   has_enough = turn.touches.size >= @min_pointers
   has_left = turn.touches.any(touch => touch.travel().length() > @slop)
   is_pinching = turn.has_begun or (has_enough and has_left)
+  keeps_enough = turn.touches.count(touch => touch.is_down) >= @min_pointers
 
-  decision: Decision = match turn.cause {
-    :lifted(_) if is_pinching and turn.touches.size == @min_pointers => :finish
-    :lifted(touch) => :release(touch.press)
-    _ if is_pinching => :claim
-    _ if has_enough and turn.touches.size >= 2 => :defer
-    else => :wait
+  // One reply can't both claim and release, so a press whose lift begins the pinch is released on a
+  // later turn.
+  decision: Decision = match turn.touches.first_where(touch => not touch.is_down) {
+    _ if is_pinching and not keeps_enough => :finish
+    _ if is_pinching and not turn.has_begun => :claim
+    some(lifted) => :release(lifted.press)
+    none => if has_enough and turn.touches.size >= 2 { :defer } else { :wait }
   }
 
   Reply { decision }

@@ -294,13 +294,12 @@ fn as_drag(drag: Drag, turn: Turn) -> Reply {
 
 fn as_pinch(pinch: Pinch, turn: Turn) -> Reply {
   fingers = turn.touches.size
-  has_won = turn.has_begun or (fingers >= pinch.min_pointers and has_strayed(turn, pinch.slop))
-  if turn.cause is :lifted(touch) {
-    is_over = has_won and fingers - 1 < pinch.min_pointers
-    return Reply { decision: if is_over { :finish } else { :release(touch.press) } }
-  }
-
-  if has_won { return Reply { decision: :claim } }
+  gone = turn.touches.filter(touch => not touch.is_down)
+  wins = not turn.has_begun and fingers >= pinch.min_pointers and has_strayed(turn, pinch.slop)
+  is_short = fingers - gone.size < pinch.min_pointers
+  if is_short and (wins or turn.has_begun) { return Reply { decision: :finish } }
+  if wins { return Reply { decision: :claim } }
+  if not gone.is_empty() { return Reply { decision: :release(gone[0].press) } }
   Reply { decision: if fingers >= max(2, pinch.min_pointers) { :defer } else { :wait } }
 }
 
