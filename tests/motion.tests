@@ -1,6 +1,6 @@
 // The positions and transforms that reports carry.
-import gestures { Arena, Event, Point, Report, Transform }
-import ./helpers { Script, at, follow_script, pair, scripted }
+import gestures { Arena, Event, Pinch, Point, Report, Transform }
+import ./helpers { Script, at, follow_script, named, pair, scripted }
 
 // Feeds the events to a new arena, and returns all its reports.
 fn play(events: [Event<Text, Script>]) -> List<Report<Text, Script>> {
@@ -84,4 +84,16 @@ test "a gesture's changes add up to its total" (moves: List<(Bool, u8, u8)>) {
     sum = sum.then(report.change)
     expect [at(0, 0), at(9, 9)].all(point => is_near(sum.apply(point), report.total.apply(point)))
   }
+}
+
+test "a pan doesn't zoom by a finger that came and went before it began" {
+  contestants = [named("map", :pinch(Pinch { min_pointers: 1 })), pair([])]
+  reports = play([
+    :press(1, at(0, 0), contestants),
+    :press(2, at(20, 0), contestants),
+    :lift(2, at(28, 0)),
+    :move(1, at(9, 0)),
+  ])
+
+  expect reports.map(report => report.total) == [Transform { scale: 1.0, offset: at(9, 0) }]
 }
