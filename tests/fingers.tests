@@ -160,3 +160,41 @@ test "positions and transforms follow the fingers that a gesture has down" (seed
     total = report.total
   }
 }
+
+// An attempt takes and releases presses at random, and then begins. Each event of a press that's
+// not steady is put somewhere else.
+fn late_beginning(seed: Int, is_steady: fn(PressId) -> Bool) -> Report<Int> {
+  var rng = random.new(seed), noise = random.new(0)
+  var hand = Hand {}, held = List<Finger>(), press_count = 0
+  for _ in 0..1 + rng.below(20) {
+    var position = at(rng.below(1000), rng.below(1000))
+    pointer = rng.below(finger_count)
+    place = held.find_where(finger => finger.is_down and finger.pointer == pointer)
+    press = place.map(found => held[found].press) else PressId(press_count)
+    if not is_steady(press) { position += at(noise.below(1000), noise.below(1000)) }
+
+    var event = landing(pointer, position)
+    if place is some(found) {
+      held[found].is_down = rng.below(3) > 0
+      event = if held[found].is_down { :move(pointer, position) } else { :lift(pointer, position) }
+    } else {
+      held.push(Finger { pointer, press, position })
+      press_count += 1
+    }
+
+    var decision = Decision.wait
+    if held.size > 1 and rng.below(3) == 0 {
+      decision = :release(held.remove(rng.below(held.size)).press)
+    }
+
+    _ = hand.arena.feed(0ms, event, (edit _state, _turn) => Reply { decision, timer: :start(1h) })
+  }
+
+  hand.arena.advance(1h, (edit _state, _turn) => Reply { decision: :claim })[0]
+}
+
+test "where a finger went makes no difference to a gesture that didn't win it" (seed: Int) {
+  began = late_beginning(seed, _ => true)
+  won = began.touches.map(touch => touch.press)
+  expect late_beginning(seed, press => won.has(press)) == began
+}
