@@ -29,7 +29,7 @@ These hold whatever a custom recogniser replies.
 - A gesture that takes a new press wins it at once.
 - A press stays won after its winner ends or releases it. It isn't contested again.
 - Each turn that a gesture survives is reported as a move, even a deadline or another finger landing.
-- A gesture's movement counts from the last press that it took before it began.
+- A gesture's movement counts from the last press that it took or released before it began.
 - Nothing jumps when a finger lands, lifts or is released. Fingers that meet on one spot keep their
   scale until they part, unless one comes or goes meanwhile.
 - Waiting, or releasing a press that it held, takes an attempt's deferred claim back.

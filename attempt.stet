@@ -65,6 +65,8 @@ fn Attempt.add_touch(edit self, touch: Touch) {
 }
 
 fn Attempt.remove_touch(edit self, press: PressId) {
+  // The movement so far is partly that of a press which the attempt will now never win.
+  if @stage != :running { @motion = Motion {} }
   if @touches.any(touch => touch.press == press and touch.is_down) { @motion.forget_spread() }
   @touches.retain(touch => touch.press != press)
 }

@@ -48,7 +48,8 @@ pub data Report<Name: Owned + Copy + Equal, State: Owned + Copy = NoCustom> {
   position: Point,
 
   // What carries things that were under the pointers to where the pointers are now. `total` counts
-  // from the last press before the gesture began, and `change` from the gesture's previous report.
+  // from the last press that was taken or released before the gesture began, and `change` from the
+  // gesture's previous report.
   total: Transform,
   change: Transform,
 }
