@@ -198,3 +198,16 @@ test "where a finger went makes no difference to a gesture that didn't win it" (
   won = began.touches.map(touch => touch.press)
   expect late_beginning(seed, press => won.has(press)) == began
 }
+
+// 100.1 + 30.2 is a rounding error short of 130.3.
+test "fingers that are only a rounding error apart count as on one spot" {
+  (left, right) = (Point { x: 100.1, y: 0.0 }, Point { x: 130.3, y: 0.0 })
+  shift = Point { x: 30.2, y: 0.0 }
+
+  var panning = hand_at([left, right])
+  _ = panning.feed(:move(0, left + shift))
+  expect is_like(panning.feed(:move(1, right + shift)).total, Transform { offset: shift })
+
+  var together = hand_at([left + shift, right])
+  expect together.feed(:move(0, left)).total.scale == 1.0
+}
