@@ -211,3 +211,25 @@ test "fingers that are only a rounding error apart count as on one spot" {
   var together = hand_at([left + shift, right])
   expect together.feed(:move(0, left)).total.scale == 1.0
 }
+
+// The grid is tiny, so that fingers often share a spot, and it may be far from the origin.
+test "rounding errors in positions make no visible difference" (seed: Int) {
+  var rng = random.new(seed), exact = Hand {}, rounded = Hand {}, is_down = [false; finger_count]
+  corner = [0, 500, -100_000][rng.below(3)]
+  for _ in 0..30 {
+    pointer = rng.below(finger_count)
+    lifts = is_down[pointer] and rng.below(3) == 0
+    position = at(corner + rng.below(3), corner + rng.below(2)).scale(0.1)
+    detour = at(rng.below(1000), rng.below(1000))
+
+    events: List<Event<Int>> = [position, position + detour - detour].map(point => {
+      if not is_down[pointer] { return landing(pointer, point) }
+      if lifts { :lift(pointer, point) } else { :move(pointer, point) }
+    })
+
+    is_down[pointer] = not lifts
+    (expected, total) = (exact.feed(events[0]).total, rounded.feed(events[1]).total)
+    expect (total.scale / expected.scale - 1.0).abs() < 1e-6
+    expect (total.apply(position) - expected.apply(position)).length() < 1e-6
+  }
+}
