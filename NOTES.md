@@ -31,7 +31,8 @@ These hold whatever a custom recogniser replies.
 - Each turn that a gesture survives is reported as a move, even a deadline or another finger landing.
 - A gesture's movement counts from the last press that it took or released before it began.
 - Nothing jumps when a finger lands, lifts or is released. Fingers that meet on one spot keep their
-  scale until they part, unless one comes or goes meanwhile.
+  scale until they part, unless one comes or goes meanwhile. A spread of under 1e-10 times (1 +
+  their distance from the origin) counts as one spot.
 - Waiting, or releasing a press that it held, takes an attempt's deferred claim back.
 - Advancing to an earlier time does nothing. A reset at an earlier time cancels at `now()`.
 - Each later press in a row of taps has to land near the first, and not just near the one before.

@@ -52,17 +52,22 @@ fn position_of(touches: [Touch]) -> Point {
 }
 
 fn centre(points: [Point]) -> Point {
-  // Measuring from the first point makes the centre of equal points exact, and so their spread 0.
+  // Measuring from the first point makes the centre of equal points exact.
   first = points.first() else panic("an attempt that moves or is reported has a press")
   var sum = Point { x: 0.0, y: 0.0 }
   for point in points { sum += point - first }
   first + sum.scale(1.0 / F64(points.size))
 }
 
-// The points' mean distance from their centre.
+// A spread below this, relative to the size of the coordinates, is taken for rounding error.
+// Scaling by one would magnify that error until it showed.
+const least_spread = 1e-10
+
+// The points' mean distance from their centre, or 0 if they're as good as on one spot.
 fn spread(points: [Point]) -> F64 {
   middle = centre(points)
   var sum = 0.0
   for point in points { sum += (point - middle).length() }
-  sum / F64(points.size)
+  mean = sum / F64(points.size)
+  if mean < least_spread * (1.0 + middle.length()) { 0.0 } else { mean }
 }
