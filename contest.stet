@@ -115,6 +115,15 @@ fn Contest.offer(
     @none_hangs()
   }
 
+  // A claim on this turn wins the new press as well as the others.
+  claim before Contest<Name, State>.apply(contest, taker, answer) {
+    if answer.decision is :claim | :finish {
+      taker == at
+        and contest.attempts.get(at) is some(claimant)
+        and identical(claimant.touches, (old @attempts)[at].touches + [touch])
+    }
+  }
+
   edit attempt = @attempts[at]
   has_begun = attempt.stage == :running
   touches = attempt.touches + [touch]

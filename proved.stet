@@ -33,6 +33,11 @@ pub fn play(calls: [Call]) -> Outcome {
     result.is_idle and every gesture: GestureId { life(result.reports, gesture) != :open }
   }
 
+  // What the arena acts on is what the recogniser replied.
+  claim before gestures.Contest<Int, Script>.apply(_, _, reply) {
+    last gestures.Recogniser.reply returned reply
+  }
+
   var arena = Arena<Int, Script>.new(), reports = List<Report<Int, Script>>()
   var down = Set<PointerId>(), was_rewound = false
   for call in calls {
