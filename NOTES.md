@@ -6,6 +6,16 @@
   event or deadline. Then it's refused, since moving it would let a tick change the outcome silently.
 - **Can a pan turn into a pinch?** Not by changing winners, since a press has only one. So a pinch
   can be told to begin with one finger, and later fingers join it.
+- **Should a lift or a cancel ever be refused?** One that's out of order, or a lift with no finite
+  position, is refused like any event. Its pointer then stays down, so a tap can turn into a hold
+  that lasts until the caller sends another ending, presses again or resets. The alternative is to
+  act on it at `now()`, at the last known position.
+- **Should two resting fingers always be a pinch?** Just after a tap, a double tap holds two presses
+  too, so the pinch has to move, and two holds win if it doesn't. The alternative is for a double
+  tap to give up when another finger lands. Likewise, a pinch that loses a spare finger before it
+  begins needs a move or a landing. The alternative there is a reply that both releases and defers.
+- **Should enormous coordinates be refused?** Any finite position is accepted. Fingers more than
+  about 1e154 apart make the gesture's `total` NaN from then on. The alternative is a limit.
 
 ## Rules that must always hold
 1. No press goes to two gestures.
@@ -20,8 +30,8 @@
 These hold whatever a custom recogniser replies.
 
 ## Other rules
-- A move, lift or cancel of a pointer that isn't down is ignored, so hovering is harmless, and so are
-  fingers that were down at a reset.
+- A move, lift or cancel of a pointer that isn't down reaches no recogniser, as with a hovering
+  mouse, or fingers that were down at a reset. It still moves `now()` on, so it has to be in order.
 - Pressing a pointer that's already down cancels its old press, whose lift must have been lost.
 - Cancelling one pointer cancels the whole of any gesture that has it down.
 - A lift counts as a move to where it happened, so a flick with no moves is still a drag or a pinch.

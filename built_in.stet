@@ -77,7 +77,8 @@ fn Drag.reply(self, turn: Turn) -> Reply {
 // since a drag never gives up a press that it has won.
 //
 // It begins when it has enough pointers and one of them is more than `slop` from where it landed.
-// Once it has two or more, it needn't wait for that unless a rival holds as many.
+// Once it has two or more, it needn't wait for that unless a rival holds as many. If it loses a
+// pointer while it waits for such a rival, it asks again when another moves or lands.
 pub data Pinch { min_pointers: PressCount = 2, slop: Distance = default_slop }
 
 fn Pinch.reply(self, turn: Turn) -> Reply {
