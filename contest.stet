@@ -334,6 +334,12 @@ fn Contest.apply(edit self, at: Size, reply: Reply) {
     else => @attempts[at].stage != :deferred
   }
 
+  // A deferred claim doesn't outlive the release of a press, so it can't be granted for the rest.
+  claim if @attempts[at].stage == :deferred {
+    identical(@attempts[at].touches, (old @attempts)[at].touches)
+      and every touch in @attempts[at].touches { reply.decision != :release(touch.press) }
+  }
+
   // A claim is never refused, or granted in part.
   claim if reply.decision is :claim | :finish {
     every touch in (old @attempts)[at].touches {
