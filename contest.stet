@@ -150,6 +150,16 @@ fn Contest.join(edit self, at: Size, touch: Touch) {
     if @follows(other) { other == touch.pointer or (old self).follows(other) }
   }
 
+  // A gesture's rivals for the press are out altogether, and nobody else is affected.
+  claim @attempts.size == old @attempts.size
+  claim every other, before in old @attempts {
+    if other != at and (old @attempts)[at].stage == :running and before.contests(touch.press) {
+      @attempts[other].stage == :over
+    } else {
+      other == at or identical(@attempts[other], before)
+    }
+  }
+
   if @attempts[at].stage == :running { put_out_rivals(edit @attempts, at, [touch]) }
   @attempts[at].add_touch(touch)
 }
