@@ -350,6 +350,9 @@ fn Contest.apply(edit self, at: Size, reply: Reply) {
       and every touch in @attempts[at].touches { reply.decision != :release(touch.press) }
   }
 
+  // An attempt that gives up can't win later, and a gesture that says it's done doesn't carry on.
+  claim if reply.decision is :withdraw | :finish { @attempts[at].stage == :over }
+
   // A claim is never refused, or granted in part.
   claim if reply.decision is :claim | :finish {
     every touch in (old @attempts)[at].touches {
