@@ -15,7 +15,8 @@
   tap to give up when another finger lands. Likewise, a pinch that loses a spare finger before it
   begins needs a move or a landing. The alternative there is a reply that both releases and defers.
 - **Should enormous coordinates be refused?** Any finite position is accepted. Fingers more than
-  about 1e154 apart make the gesture's `total` NaN from then on. The alternative is a limit.
+  about 1e154 apart make the gesture's `total` NaN from then on, and one stray position of 1e17
+  can leave it several units out. The alternative is a limit.
 
 ## Rules that must always hold
 1. No press goes to two gestures.
