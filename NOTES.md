@@ -1,22 +1,10 @@
 # Notes
 
 ## Open questions about the spec
-- **What if an event is stamped before a tick that came first?** A frame clock often runs a little
-  ahead of the input queue. Such an event is accepted unless the arena has already acted on a later
-  event or deadline. Then it's refused, since moving it would let a tick change the outcome silently.
-- **Can a pan turn into a pinch?** Not by changing winners, since a press has only one. So a pinch
-  can be told to begin with one finger, and later fingers join it.
-- **Should a lift or a cancel ever be refused?** One that's out of order, or a lift with no finite
-  position, is refused like any event. Its pointer then stays down, so a tap can turn into a hold
-  that lasts until the caller sends another ending, presses again or resets. The alternative is to
-  act on it at `now()`, at the last known position.
-- **Should two resting fingers always be a pinch?** Just after a tap, a double tap holds two presses
-  too, so the pinch has to move, and two holds win if it doesn't. The alternative is for a double
-  tap to give up when another finger lands. Likewise, a pinch that loses a spare finger before it
-  begins needs a move or a landing. The alternative there is a reply that both releases and defers.
-- **Should enormous coordinates be refused?** Any finite position is accepted. Fingers more than
-  about 1e154 apart make the gesture's `total` NaN from then on, and one stray position of 1e17
-  can leave it several units out. The alternative is a limit.
+- **Does a move add to the velocity if it's stamped with the very time that movement counts from?**
+  It doesn't, since there's no time to spread it over, though it's still in the total. So a finger
+  that lands and moves at 0 ms, and lifts there at 10 ms, doesn't coast. The alternative is to count
+  it, which overstates the speed when a late press and its first move are both passed at `now()`.
 
 ## Rules that must always hold
 1. No press goes to two gestures.
@@ -27,10 +15,24 @@
    ever.
 5. Extra clock ticks between events change nothing. Deadlines fire in time order, each at its own time.
 6. An event that's refused changes nothing.
+7. Every coast that isn't caught comes to an end, and its gesture still has exactly one ending or
+   cancellation.
+8. A coast never speeds up or turns back. Where it comes to rest depends only on its start and its
+   speed settings, however the clock is ticked and whatever the interval.
+9. A press that catches a gesture goes to no other.
 
 These hold whatever a custom recogniser replies.
 
 ## Other rules
+- An event that's stamped before a tick is accepted, unless the arena has already acted on a later
+  event or deadline. Then it's refused, as is one whose position isn't finite.
+- Lifts and cancels are refused like any other event. The pointer then stays down until the caller
+  sends another ending, presses again or resets.
+- A press never changes winners, so a pan only turns into a zoom within one pinch.
+- Two resting fingers needn't be a pinch. Just after a tap, a double tap holds two presses too, so
+  the pinch has to move, and two holds win if it doesn't. A pinch that loses a spare finger before
+  it begins needs a move or a landing.
+- Any finite position is accepted, however much precision it costs.
 - A move, lift or cancel of a pointer that isn't down reaches no recogniser, as with a hovering
   mouse, or fingers that were down at a reset. It still moves `now()` on, so it has to be in order.
 - Pressing a pointer that's already down cancels its old press, whose lift must have been lost.
@@ -48,3 +50,34 @@ These hold whatever a custom recogniser replies.
 - Advancing to an earlier time does nothing. A reset at an earlier time cancels at `now()`.
 - Each later press in a row of taps has to land near the first, and not just near the one before.
 - An attempt keeps the thresholds that it started with, even if a press that joins it gives others.
+
+### Velocity
+- It's how far moves carried the centre of the attempt's fingers in the last 100 ms, over that time.
+  If its movement has counted for less time, that's used, and if for none, the velocity is zero.
+- The centre moves evenly from the time that movement counts from, through each time at which one of
+  its fingers had an event, and is still since the last. A finger that comes or goes adds nothing.
+- The turn that offers a press shows the velocity from before it's taken. A press that's declined
+  makes no difference to the velocity.
+
+### Coasting
+- A drag or a pinch that's set to coast does so where the lift of its last finger would have ended
+  it, at a finite speed that's not below the least speed. A cancelled gesture never does, nor a pinch
+  that ends with a finger down, as one with a minimum of two or more always does.
+- It sets off at that velocity, cut down to the top speed even if that's below the least speed, and
+  slows evenly to rest in a straight line. A drag's axis doesn't limit the direction.
+- It's reported as moved at the lift and every interval after, and ends at the first of those
+  deadlines by which it has come to rest. If the clock's range runs out first, it ends there.
+- Its position, change and total carry on with no change of scale, its velocity is the coast's, and
+  its touches stay where they lifted. Its ending or cancellation says that it's coasting.
+- A reset cancels it where it has got to. Events of a pointer that has lifted don't affect it.
+
+### Catching
+- A press that lists a coasting gesture's name catches it, whatever recogniser it lists under that
+  name, and is offered to no contestant. Any other press leaves it coasting.
+- A gesture that has come to rest can still be caught until the deadline that ends it.
+- It stops where it has got to, wins the press, drops its lifted presses, and is reported as moved
+  and not coasting. It keeps its id, settings and total, and follows the new finger with no slop. Its
+  velocity counts afresh, and it may coast again.
+- If several could be caught, under any of the names, the oldest is, and the others then end where
+  they've got to, oldest first. Age goes by a gesture's first press, and not by when it began or
+  lifted.
