@@ -61,22 +61,33 @@ fn Attempt.add_touch(edit self, touch: Touch) {
   proved require not @follows(touch.pointer)
 
   @touches.push(touch)
-  if @stage == :running { @motion.forget_spread() } else { @motion = Motion {} }
+  if @stage == :running {
+    @motion.forget_spread()
+    @motion.trail.add(Point.zero(), touch.pressed_at)
+  } else {
+    @motion = Motion.new(touch.pressed_at)
+  }
 }
 
-fn Attempt.remove_touch(edit self, press: PressId) {
+fn Attempt.remove_touch(edit self, press: PressId, now: Time) {
   // The movement so far is partly that of a press which the attempt will now never win.
-  if @stage != :running { @motion = Motion {} }
+  if @stage != :running { @motion = Motion.new(now) }
   if @touches.any(touch => touch.press == press and touch.is_down) { @motion.forget_spread() }
   @touches.retain(touch => touch.press != press)
 }
 
-fn Attempt.move_touch(edit self, place: Size, position: Point, stays_down: Bool) -> Touch {
+fn Attempt.move_touch(
+  edit self,
+  place: Size,
+  position: Point,
+  stays_down: Bool,
+  now: Time,
+) -> Touch {
   proved require place < @touches.size and @touches[place].is_down
 
   before = positions_down(@touches)
   @touches[place].position = position
-  @motion.add(before, positions_down(@touches))
+  @motion.add(before, positions_down(@touches), now)
   @touches[place].is_down = stays_down
   if not stays_down { @motion.forget_spread() }
   @touches[place]
@@ -97,7 +108,9 @@ fn Attempt.ask(
   cause: Cause,
   step: pure fn(edit State, Turn) -> Reply,
 ) -> Reply {
-  @recogniser.reply(Turn { time, cause, touches: @touches, has_begun: @stage == :running }, step)
+  has_begun = @stage == :running
+  velocity = @motion.velocity(time)
+  @recogniser.reply(Turn { time, cause, touches: @touches, has_begun, velocity }, step)
 }
 
 fn Attempt.report(edit self, phase: Phase, time: Time) -> Report<Name, State> {
@@ -115,5 +128,6 @@ fn Attempt.report(edit self, phase: Phase, time: Time) -> Report<Name, State> {
     position: position_of(@touches),
     total: @motion.total,
     change: replace(edit @motion.unreported, Transform {}),
+    velocity: @motion.velocity(time),
   }
 }

@@ -127,8 +127,9 @@ fn Contest.offer(
   edit attempt = @attempts[at]
   has_begun = attempt.stage == :running
   touches = attempt.touches + [touch]
-  reply =
-    attempt.recogniser.reply(Turn { time: @now, cause: :pressed(touch), touches, has_begun }, step)
+  velocity = attempt.motion.velocity(@now)
+  turn = Turn { time: @now, cause: :pressed(touch), touches, has_begun, velocity }
+  reply = attempt.recogniser.reply(turn, step)
 
   entry: Entry = match reply.decision {
     :withdraw => :declined
@@ -182,7 +183,7 @@ fn Contest.move(
     edit attempt = @attempts[at]
     if attempt.stage == :over { continue }
     place = attempt.find_down(pointer) else continue
-    touch = attempt.move_touch(place, position, stays_down)
+    touch = attempt.move_touch(place, position, stays_down, @now)
     reply = attempt.ask(@now, if stays_down { :moved(touch) } else { :lifted(touch) }, step)
     @apply(at, reply)
   }
@@ -397,7 +398,7 @@ fn Contest.release(edit self, at: Size, press: PressId) {
     @stop(at, :ended)
   } else if holds(@attempts[at].touches, press) {
     edit attempt = @attempts[at]
-    attempt.remove_touch(press)
+    attempt.remove_touch(press, @now)
 
     // The claim was for all of the presses, so it mustn't be granted for those that are left.
     if attempt.stage == :deferred { attempt.stage = :waiting }

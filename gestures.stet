@@ -5,12 +5,15 @@
 
 pub module
 
-part turns, built_in, attempt, contest, motion, rules
+part turns, built_in, attempt, contest, motion, velocity, rules
 
 import vectors { Vec2 }
 
 // A position, in any unit that the thresholds share.
 pub type Point = Vec2<F64>
+
+// In the unit of the positions, per second.
+pub type Velocity = Vec2<F64>
 
 // The time since an origin that the caller chooses.
 pub type Time = Duration
@@ -52,6 +55,9 @@ pub data Report<Name: Owned + Copy + Equal, State: Owned + Copy = NoCustom> {
   // gesture's previous report.
   total: Transform,
   change: Transform,
+
+  // How fast moves carried the centre of its pointers in the last 100 ms.
+  velocity: Velocity = still,
 }
 
 // Why an event was refused.

@@ -23,22 +23,31 @@ type Motion {
   // The pointers' last spread that wasn't 0, so that they can meet and part without losing the
   // scale. It's 0 if they haven't had one.
   last_spread: F64 = 0.0,
+
+  trail: Trail = Trail {},
 }
+
+// Movement that counts from `now`.
+fn Motion.new(now: Time) -> Motion { Motion { trail: Trail.new(now) } }
+
+fn Motion.velocity(self, now: Time) -> Velocity { @trail.velocity(now) }
 
 // When a pointer comes or goes, the spread that was kept is that of a different set of pointers.
 fn Motion.forget_spread(edit self) { @last_spread = 0.0 }
 
 // Adds the movement of the same pointers from one set of positions to another. Since both sets are
 // of the same pointers, nothing jumps when one lands or lifts.
-fn Motion.add(edit self, before: [Point], after: [Point]) {
+fn Motion.add(edit self, before: [Point], after: [Point], now: Time) {
   spread_before = spread(before)
   spread_after = spread(after)
   if spread_before > 0.0 { @last_spread = spread_before }
   scale = if @last_spread > 0.0 and spread_after > 0.0 { spread_after / @last_spread } else { 1.0 }
 
-  change = Transform { scale, offset: centre(after) - centre(before).scale(scale) }
+  (from, to) = (centre(before), centre(after))
+  change = Transform { scale, offset: to - from.scale(scale) }
   @total = @total.then(change)
   @unreported = @unreported.then(change)
+  @trail.add(to - from, now)
 }
 
 fn positions_down(touches: [Touch]) -> List<Point> {

@@ -44,6 +44,9 @@ pub data Turn {
   cause: Cause,
   touches: [Touch],  // The attempt's presses, oldest first, including those that have lifted.
   has_begun: Bool,   // Whether the attempt has won, and is now a gesture.
+
+  // As in a report. A press that's being offered makes no difference to it yet.
+  velocity: Velocity = still,
 }
 
 // A rival is another attempt that holds one of the same presses. It's ahead of a deferred claim if

@@ -32,6 +32,16 @@ pub const origin = Point { x: 0.0, y: 0.0 }
 
 pub fn at(x: Int, y: Int) -> Point { Point { x: F64(x), y: F64(y) } }
 
+// Events, each with its time.
+pub type Recording = List<(Time, Event<Text, Script>)>
+
+// Pointer 1 lands on the origin at 0 ms, and moves right at 1,000 a second until 200 ms.
+pub fn stroke(contestants: [Contestant<Text, Script>]) -> Recording {
+  var recording: Recording = [(0ms, :press(1, origin, contestants))]
+  for x in 10..=200 by 10 { recording.push((1ms * x, :move(1, at(x, 0)))) }
+  recording
+}
+
 // Describes each report as its time in ms, name, phase and pointers, as in "20 pan began [1]".
 pub fn describe(reports: [Report<Text, Script>]) -> List<Text> {
   reports.map(report => {
@@ -44,6 +54,12 @@ pub type Screen { pub arena: Arena<Text, Script> = Arena.new() }
 
 pub fn Screen.feed(edit self, time: Time, event: Event<Text, Script>) -> List<Text> {
   describe(@arena.feed(time, event, follow_script))
+}
+
+pub fn Screen.play(edit self, recording: Recording) -> List<Report<Text, Script>> {
+  var reports = List<Report<Text, Script>>()
+  for (time, event) in recording { reports.append(@arena.feed(time, event, follow_script)) }
+  reports
 }
 
 pub fn Screen.advance(edit self, time: Time) -> List<Text> {

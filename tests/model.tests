@@ -5,10 +5,10 @@
 // pass.
 import gestures {
   Arena, Cause, Contestant, Decision, Drag, Event, GestureId, Hold, Phase, Pinch, Point, PointerId,
-  PressId, Recogniser, Reply, Tap, Time, Touch, Turn,
+  PressId, Recogniser, Reply, Tap, Time, Touch, Turn, Velocity,
 }
 import random
-import ./random_input { Actor, Input, Role, act, give, random_session }
+import ./random_input { Actor, Input, Role, act, give, random_session, rounded }
 
 // Every time and delay in a session is a multiple of this.
 const beat = 10ms
@@ -23,6 +23,34 @@ data Entrant {
   is_deferring: Bool = false,
   gesture: Size? = none,  // Once it has begun, how many gestures began before it.
   has_left: Bool = false,
+  track: Track,
+}
+
+// How far the centre of an entrant's fingers went in each beat.
+data Track {
+  counts_from: Time,
+  event_times: List<Time> = [],
+  steps: List<(Time, Point)> = [],  // Each has the time at which its beat ended.
+}
+
+fn Track.note_event(edit self, time: Time, shift: Point) {
+  previous = @event_times.last_where(earlier => earlier < time) else @counts_from
+  beats = (time - previous) / beat
+  for n in 0..beats {
+    @steps.push((time - beat * n, shift.scale(1.0 / F64(beats))))
+  }
+
+  @event_times.push(time)
+}
+
+fn Track.velocity(self, time: Time) -> Velocity {
+  span = min(100ms, time - @counts_from)
+  var sum = Point.zero()
+  for (ended, step) in @steps {
+    if ended > time - span { sum += step.scale(1.0 / span.float_seconds()) }
+  }
+
+  sum
 }
 
 // A report, without the geometry that fingers.tests covers.
@@ -33,6 +61,7 @@ data News {
   time: Time,
   touches: List<Touch>,
   state: Actor?,
+  velocity: Velocity,
 }
 
 type Model {
@@ -101,7 +130,8 @@ fn Model.press(
     }
 
     if not is_taken {
-      @entrants.push(Entrant { name: contestant.name, recogniser: contestant.recogniser })
+      track = Track { counts_from: @clock }
+      @entrants.push(Entrant { name: contestant.name, recogniser: contestant.recogniser, track })
       _ = @offer(@entrants.size - 1, press)
     }
   }
@@ -116,6 +146,9 @@ fn Model.offer(edit self, who: Size, press: Size) -> Bool {
     _ = @entrants[who].presses.pop()
   } else if @entrants[who].gesture is not none {
     @presses[press].winner = who
+    @entrants[who].track.note_event(@clock, Point.zero())
+  } else {
+    @entrants[who].track = Track { counts_from: @clock }
   }
 
   @obey(who, reply)
@@ -124,6 +157,12 @@ fn Model.offer(edit self, who: Size, press: Size) -> Bool {
 
 fn Model.move(edit self, pointer: PointerId, position: Point, stays_down: Bool) {
   press = @down.get(pointer) else return
+  for who in @holders(press) {
+    share = 1.0 / F64(@touches(who).count(each => each.is_down))
+    shift = (position - @presses[press].touch.position).scale(share)
+    @entrants[who].track.note_event(@clock, shift)
+  }
+
   touch = Touch { ..@presses[press].touch, position, is_down: stays_down }
   @presses[press].touch = touch
   if not stays_down { _ = @down.swap_remove(pointer) }
@@ -146,7 +185,8 @@ fn Model.take_turn(edit self, who: Size, cause: Cause) {
 
 fn Model.ask(edit self, who: Size, cause: Cause) -> Reply {
   touches = @touches(who)
-  turn = Turn { time: @clock, cause, touches, has_begun: @entrants[who].gesture is not none }
+  has_begun = @entrants[who].gesture is not none
+  turn = Turn { time: @clock, cause, touches, has_begun, velocity: @velocity(who) }
   match edit @entrants[who].recogniser {
     :tap(tap) => as_tap(tap, turn)
     :hold(hold) => as_hold(hold, turn)
@@ -169,7 +209,11 @@ fn Model.obey(edit self, who: Size, reply: Reply) {
     :claim | :finish => if not was_gesture { @win(who) }
     :release(press) => {
       kept = entrant.presses.filter(held => PressId(held) != press)
-      if kept != entrant.presses { entrant.is_deferring = false }
+      if kept != entrant.presses {
+        entrant.is_deferring = false
+        if not was_gesture { entrant.track = Track { counts_from: @clock } }
+      }
+
       if kept.is_empty() { @leave(who, :ended) } else { entrant.presses = kept }
     }
   }
@@ -212,8 +256,11 @@ fn Model.tell(edit self, who: Size, phase: Phase) {
   gesture = @entrants[who].gesture else return
   state = if @entrants[who].recogniser is :custom(custom) { some(custom.state) } else { none }
   name = @entrants[who].name
-  @news.push(News { gesture, name, phase, time: @clock, touches: @touches(who), state })
+  velocity = rounded(@velocity(who))
+  @news.push(News { gesture, name, phase, time: @clock, touches: @touches(who), state, velocity })
 }
+
+fn Model.velocity(self, who: Size) -> Velocity { @entrants[who].track.velocity(@clock) }
 
 // An entrant is out as soon as one of its presses is another's.
 fn Model.is_live(self, who: Size) -> Bool {
@@ -318,6 +365,7 @@ test "the arena reports what the model does" (seed: Int) {
         time: report.time,
         touches: report.touches,
         state: report.state,
+        velocity: rounded(report.velocity),
       })
     }
 

@@ -1,7 +1,7 @@
 // Long random sessions, in which the built-in recognisers meet ones that reply at random.
 import gestures {
-  Arena, Axis, Cause, Contestant, Custom, Decision, Drag, Event, Hold, Pinch, PressId, Recogniser,
-  Reply, Report, Tap, Time, Timer, Touch, Turn,
+  Arena, Axis, Cause, Contestant, Custom, Decision, Drag, Event, Hold, Pinch, Point, PressId,
+  Recogniser, Reply, Report, Tap, Time, Timer, Touch, Turn, Velocity,
 }
 import random { Rng }
 import ./helpers { Script, at, follow_script }
@@ -15,11 +15,23 @@ pub type Role = tap | double | triple | hold | drag | pinch | pan_zoom | solo | 
 // too.
 pub data Actor { script: Script, turns: List<PastTurn> = [] }
 
-pub data PastTurn { time: Time, cause: Cause, touches: List<Touch>, has_begun: Bool }
+pub data PastTurn {
+  time: Time,
+  cause: Cause,
+  touches: List<Touch>,
+  has_begun: Bool,
+  velocity: Velocity,
+}
+
+// To two places, so that sums which were done in different ways are equal. The odd term keeps round
+// figures away from where the result steps.
+pub fn rounded(point: Point) -> Point {
+  point.map(each => (each * 100.0 + 0.4342945).floor() / 100.0)
+}
 
 pub fn act(edit actor: Actor, turn: Turn) -> Reply {
-  Turn { time, cause, touches, has_begun } = turn
-  actor.turns.push(PastTurn { time, cause, touches, has_begun })
+  Turn { time, cause, touches, has_begun, velocity } = turn
+  actor.turns.push(PastTurn { time, cause, touches, has_begun, velocity: rounded(velocity) })
   follow_script(edit actor.script, turn)
 }
 
