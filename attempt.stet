@@ -41,8 +41,21 @@ fn Attempt.find_down(self, pointer: PointerId) -> Size? {
 
 fn Attempt.has_room_for(self, touch: Touch) -> Bool {
   @stage != :over
+    and not @is_coasting()
     and @find_down(touch.pointer) is none
     and @touches.size < @recogniser.max_presses()
+}
+
+fn Attempt.is_coasting(self) -> Bool { @motion.coast is not none }
+
+// Starts a coast if a drag or a pinch has just outlived its last pointer, and says whether it did.
+fn Attempt.set_off(edit self, now: Time) -> Bool {
+  claim identical(self, Attempt { ..old self, motion: @motion })
+
+  settings = @recogniser.coasting() else return false
+  if @is_coasting() or @touches.any(touch => touch.is_down) { return false }
+  @motion.coast = Coast.new(settings, @motion.velocity(now), @motion.total, now)
+  true
 }
 
 // Whether something is still to come that will give the attempt a turn.
@@ -118,6 +131,7 @@ fn Attempt.report(edit self, phase: Phase, time: Time) -> Report<Name, State> {
   claim result.time == time
   claim identical(self, Attempt { ..old self, motion: @motion })
 
+  @motion.coast_until(time)
   Report {
     gesture: @id,
     name: @name,
@@ -125,9 +139,10 @@ fn Attempt.report(edit self, phase: Phase, time: Time) -> Report<Name, State> {
     time,
     touches: @touches,
     state: @recogniser.custom_state(),
-    position: position_of(@touches),
+    position: @motion.position(@touches),
     total: @motion.total,
     change: replace(edit @motion.unreported, Transform {}),
     velocity: @motion.velocity(time),
+    is_coasting: @is_coasting(),
   }
 }

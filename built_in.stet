@@ -1,4 +1,5 @@
-// The recognisers that come with the package. They have no powers that a custom one lacks.
+// The recognisers that come with the package. Apart from coasting, they have no powers that a
+// custom one lacks.
 
 part of gestures
 
@@ -55,7 +56,7 @@ fn Hold.reply(self, turn: Turn) -> Reply {
 
 // Begins once a pointer is more than `slop` from where it landed, measured along `axis`. From then
 // on it follows the pointer in any direction, until it lifts.
-pub data Drag { slop: Distance = default_slop, axis: Axis = :both }
+pub data Drag { slop: Distance = default_slop, axis: Axis = :both, coasting: Coasting? = none }
 
 pub type Axis = both | horizontal | vertical
 
@@ -69,6 +70,7 @@ fn Axis.measure(self, travel: Point) -> F64 {
 
 fn Drag.reply(self, turn: Turn) -> Reply {
   has_left = turn.touches.any(touch => @axis.measure(touch.travel()) > @slop)
+  if (turn.has_begun or has_left) and @coasting?.reply(turn) is some(reply) { return reply }
   Reply { decision: if has_left { :claim } else { :wait } }
 }
 
@@ -79,13 +81,20 @@ fn Drag.reply(self, turn: Turn) -> Reply {
 // It begins when it has enough pointers and one of them is more than `slop` from where it landed.
 // Once it has two or more, it needn't wait for that unless a rival holds as many. If it loses a
 // pointer while it waits for such a rival, it asks again when another moves or lands.
-pub data Pinch { min_pointers: PressCount = 2, slop: Distance = default_slop }
+//
+// It only coasts with a minimum of 1, since otherwise it ends with a pointer still down.
+pub data Pinch {
+  min_pointers: PressCount = 2,
+  slop: Distance = default_slop,
+  coasting: Coasting? = none,
+}
 
 fn Pinch.reply(self, turn: Turn) -> Reply {
   has_enough = turn.touches.size >= @min_pointers
   has_left = turn.touches.any(touch => touch.travel().length() > @slop)
   is_pinching = turn.has_begun or (has_enough and has_left)
   keeps_enough = turn.touches.count(touch => touch.is_down) >= @min_pointers
+  if is_pinching and @coasting?.reply(turn) is some(reply) { return reply }
 
   // One reply can't both claim and release, so a press whose lift begins the pinch is released on a
   // later turn.

@@ -377,9 +377,11 @@ fn Contest.apply(edit self, at: Size, reply: Reply) {
 
   // A deferred claim needs no more turns, since it's only waiting for its rivals.
   if @attempts[at].stage != :deferred and not @attempts[at].expects_a_turn() { @stop(at, :ended) }
-  if had_begun and @attempts[at].stage == :running {
-    @reports.push(@attempts[at].report(:moved, @now))
-  }
+  if @attempts[at].stage != :running { return }
+
+  // A flick can begin a gesture and set it coasting on one turn, and each has its own report.
+  sets_off = @attempts[at].set_off(@now)
+  if had_begun or sets_off { @reports.push(@attempts[at].report(:moved, @now)) }
 }
 
 fn Contest.release(edit self, at: Size, press: PressId) {

@@ -5,7 +5,7 @@
 
 pub module
 
-part turns, built_in, attempt, contest, motion, velocity, rules
+part turns, built_in, attempt, contest, motion, velocity, coast, rules
 
 import vectors { Vec2 }
 
@@ -47,7 +47,8 @@ pub data Report<Name: Owned + Copy + Equal, State: Owned + Copy = NoCustom> {
   touches: List<Touch>,  // The presses that the gesture holds, oldest first.
   state: State?,         // A custom recogniser's state.
 
-  // The centre of its pointers that are down, or of all of them once they've lifted.
+  // The centre of its pointers that are down, or of all of them once they've lifted. A coast
+  // carries on from there.
   position: Point,
 
   // What carries things that were under the pointers to where the pointers are now. `total` counts
@@ -56,8 +57,10 @@ pub data Report<Name: Owned + Copy + Equal, State: Owned + Copy = NoCustom> {
   total: Transform,
   change: Transform,
 
-  // How fast moves carried the centre of its pointers in the last 100 ms.
+  // How fast moves carried the centre of its pointers in the last 100 ms, or how fast it's
+  // coasting.
   velocity: Velocity = still,
+  is_coasting: Bool = false,  // This is also true of a coast's ending or cancellation.
 }
 
 // Why an event was refused.

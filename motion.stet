@@ -25,12 +25,26 @@ type Motion {
   last_spread: F64 = 0.0,
 
   trail: Trail = Trail {},
+  coast: Coast? = none,
 }
 
 // Movement that counts from `now`.
 fn Motion.new(now: Time) -> Motion { Motion { trail: Trail.new(now) } }
 
-fn Motion.velocity(self, now: Time) -> Velocity { @trail.velocity(now) }
+fn Motion.velocity(self, now: Time) -> Velocity {
+  if @coast is some(coast) { coast.velocity(now) } else { @trail.velocity(now) }
+}
+
+fn Motion.position(self, touches: [Touch]) -> Point {
+  if @coast is some(coast) { position_of(touches) + coast.shift() } else { position_of(touches) }
+}
+
+// Adds how far its coast has gone by `now`, if it has one.
+fn Motion.coast_until(edit self, now: Time) {
+  edit coast = @coast else return
+  @unreported = @unreported.then(Transform { offset: coast.advance(now) })
+  @total = coast.total_at_start.then(Transform { offset: coast.shift() })
+}
 
 // When a pointer comes or goes, the spread that was kept is that of a different set of pointers.
 fn Motion.forget_spread(edit self) { @last_spread = 0.0 }

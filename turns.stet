@@ -84,6 +84,14 @@ fn Recogniser.custom_state(self) -> State? {
   if self is :custom(custom) { custom.state } else { none }
 }
 
+fn Recogniser.coasting(self) -> Coasting? {
+  match self {
+    :drag(drag) => drag.coasting
+    :pinch(pinch) => pinch.coasting
+    :tap(_) | :hold(_) | :custom(_) => none
+  }
+}
+
 fn Recogniser.max_presses(self) -> PressCount {
   match self {
     :tap(tap) => tap.count

@@ -1,6 +1,7 @@
 // A scripted recogniser, and a short way to say what an arena reports.
 import gestures {
-  Arena, Contestant, Custom, Decision, Event, Point, Recogniser, Reply, Report, Time, Turn,
+  Arena, Coasting, Contestant, Custom, Decision, Drag, Event, Hold, Pinch, Point, Recogniser, Reply,
+  Report, Tap, Time, Turn,
 }
 
 // The replies that a recogniser will give, in order. When they run out, it waits.
@@ -32,6 +33,19 @@ pub const origin = Point { x: 0.0, y: 0.0 }
 
 pub fn at(x: Int, y: Int) -> Point { Point { x: F64(x), y: F64(y) } }
 
+pub fn is_close(a: Point, b: Point) -> Bool { (a - b).length() < 1e-9 }
+
+pub const the_map: List<Contestant<Text, Script>> = [
+  named("tap", :tap(Tap {})),
+  named("double", :tap(Tap { count: 2 })),
+  named("hold", :hold(Hold {})),
+  named("map", :pinch(Pinch { min_pointers: 1, coasting: Coasting {} })),
+]
+
+pub fn coasting_drag(name: Str, coasting: Coasting = Coasting {}) -> Contestant<Text, Script> {
+  named(name, :drag(Drag { coasting }))
+}
+
 // Events, each with its time.
 pub type Recording = List<(Time, Event<Text, Script>)>
 
@@ -60,6 +74,14 @@ pub fn Screen.play(edit self, recording: Recording) -> List<Report<Text, Script>
   var reports = List<Report<Text, Script>>()
   for (time, event) in recording { reports.append(@arena.feed(time, event, follow_script)) }
   reports
+}
+
+// The stroke on the map, lifted at once, which coasts from (200, 0) at 200 ms to (450, 0) at 700
+// ms.
+pub fn Screen.fling_the_map(edit self) -> Report<Text, Script> {
+  _ = @play(stroke(the_map))
+  [lifted] = @play([(200ms, :lift(1, at(200, 0)))]) else panic("the lift has one report")
+  lifted
 }
 
 pub fn Screen.advance(edit self, time: Time) -> List<Text> {
