@@ -58,6 +58,17 @@ fn Attempt.set_off(edit self, now: Time) -> Bool {
   true
 }
 
+fn Attempt.is_catchable_by(self, contestants: [Contestant<Name, State>]) -> Bool {
+  @stage == :running and @is_coasting() and contestants.any(contestant => contestant.name == @name)
+}
+
+// This leaves it with no press, so it has to be given one.
+fn Attempt.stop_coasting(edit self, now: Time) {
+  @motion.stop_coasting(now)
+  @touches = []
+  @deadline = none
+}
+
 // Whether something is still to come that will give the attempt a turn.
 fn Attempt.expects_a_turn(self) -> Bool {
   @deadline is not none or @touches.any(touch => touch.is_down)

@@ -29,7 +29,7 @@ type Contest<Name: Owned + Copy + Equal, State: Owned + Copy> {
     @now == old @now and if (old self).is_nothing_due(@now) { @is_nothing_due(@now) }
   }
 
-  claim every method except [press, enter, offer, join] {
+  claim every method except [press, catch_coast, enter, offer, join] {
     every any_pointer: PointerId {
       if @follows(any_pointer) { (old self).follows(any_pointer) }
     }
@@ -58,11 +58,34 @@ fn Contest.press(
   press = PressId(@press_count)
   @press_count += 1
   touch = Touch { press, pointer, pressed_at: @now, start: position, position, is_down: true }
+  if @attempts.find_where(attempt => attempt.is_catchable_by(contestants)) is some(oldest) {
+    @catch_coast(oldest, touch)
+    @end_coasts(contestants)
+    return
+  }
+
   for contestant in contestants {
     // The press is only offered while nobody has won it.
     invariant @is_unwon(press)
 
     if @enter(contestant, touch, step) == :won { return }
+  }
+}
+
+// Stops a coast, and has its gesture follow a new press instead. No recogniser has a say in that.
+fn Contest.catch_coast(edit self, at: Size, touch: Touch) {
+  proved require at < @attempts.size and @attempts[at].stage == :running
+  proved require @is_unwon(touch.press)
+
+  @attempts[at].stop_coasting(@now)
+  @join(at, touch)
+  @reports.push(@attempts[at].report(:moved, @now))
+}
+
+// Ends the coasts that a press could have caught, and didn't.
+fn Contest.end_coasts(edit self, contestants: [Contestant<Name, State>]) {
+  for at in 0..@attempts.size {
+    if @attempts[at].is_catchable_by(contestants) { @stop(at, :ended) }
   }
 }
 

@@ -46,6 +46,13 @@ fn Motion.coast_until(edit self, now: Time) {
   @total = coast.total_at_start.then(Transform { offset: coast.shift() })
 }
 
+// It keeps what the coast has added so far, and its velocity counts afresh.
+fn Motion.stop_coasting(edit self, now: Time) {
+  @coast_until(now)
+  @coast = none
+  @trail = Trail.new(now)
+}
+
 // When a pointer comes or goes, the spread that was kept is that of a different set of pointers.
 fn Motion.forget_spread(edit self) { @last_spread = 0.0 }
 

@@ -7,10 +7,6 @@ import ./helpers {
 }
 import ./random_input { pick }
 
-fn Screen.run(edit self, time: Time) -> List<Report<Text, Script>> {
-  @arena.advance(time, follow_script)
-}
-
 // A drag from the origin at 0 ms, with no move before its lift.
 fn Screen.flick(
   edit self,

@@ -76,6 +76,11 @@ pub fn Screen.play(edit self, recording: Recording) -> List<Report<Text, Script>
   reports
 }
 
+// Advances, and returns the reports in full.
+pub fn Screen.run(edit self, time: Time) -> List<Report<Text, Script>> {
+  @arena.advance(time, follow_script)
+}
+
 // The stroke on the map, lifted at once, which coasts from (200, 0) at 200 ms to (450, 0) at 700
 // ms.
 pub fn Screen.fling_the_map(edit self) -> Report<Text, Script> {
