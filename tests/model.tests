@@ -4,8 +4,8 @@
 // record of each press and who won it, never drops an attempt, and finds deadlines by letting time
 // pass.
 import gestures {
-  Arena, Cause, Contestant, Decision, Drag, Event, GestureId, Hold, Phase, Pinch, Point, PointerId,
-  PressId, Recogniser, Reply, Tap, Time, Touch, Turn, Velocity,
+  Arena, Cause, Coasting, Contestant, Decision, Drag, Event, GestureId, Hold, Phase, Pinch, Point,
+  PointerId, PressId, Recogniser, Reply, Tap, Time, Touch, Turn, Velocity,
 }
 import random
 import ./random_input { Actor, Input, Role, act, give, random_session, rounded }
@@ -24,6 +24,19 @@ data Entrant {
   gesture: Size? = none,  // Once it has begun, how many gestures began before it.
   has_left: Bool = false,
   track: Track,
+  glide: Glide? = none,
+}
+
+// A coast, which is moved on a beat at a time.
+data Glide { settings: Coasting, lifted_at: Time, position: Point, velocity: Velocity }
+
+fn Glide.pass_beat(edit self) {
+  speed = @velocity.length()
+  if speed == 0.0 { return }
+  loss = min(speed, @settings.slowing * beat.float_seconds())
+  slower = @velocity.scale((speed - loss) / speed)
+  @position += @velocity.mix(slower, 0.5).scale(loss / @settings.slowing)
+  @velocity = slower
 }
 
 // How far the centre of an entrant's fingers went in each beat.
@@ -62,6 +75,7 @@ data News {
   touches: List<Touch>,
   state: Actor?,
   velocity: Velocity,
+  coasted_to: Point?,
 }
 
 type Model {
@@ -76,6 +90,15 @@ fn Model.give(edit self, input: Input) -> List<News> {
   while @clock < input.time {
     @clock += beat
     for who in @live() {
+      if edit @entrants[who].glide is some(glide) {
+        glide.pass_beat()
+        if (@clock - glide.lifted_at).ms() % glide.settings.interval.ms() == 0 {
+          @report_glide(who)
+        }
+
+        continue
+      }
+
       if @is_live(who) and @entrants[who].deadline == @clock {
         @entrants[who].deadline = none
         @take_turn(who, :deadline)
@@ -120,6 +143,12 @@ fn Model.press(
   @presses.push(Press { touch })
   @down[pointer] = press
 
+  names = contestants.map(contestant => contestant.name)
+  for who in @live() {
+    if @entrants[who].glide is none or not names.has(@entrants[who].name) { continue }
+    if @presses[press].winner is none { @catch_glide(who, press) } else { @leave(who, :ended) }
+  }
+
   for contestant in contestants {
     if @presses[press].winner is not none { break }
     var is_taken = false
@@ -135,6 +164,39 @@ fn Model.press(
       _ = @offer(@entrants.size - 1, press)
     }
   }
+}
+
+fn Model.catch_glide(edit self, who: Size, press: Size) {
+  @presses[press].winner = who
+  edit entrant = @entrants[who]
+  entrant.presses = [press]
+  entrant.glide = none
+  entrant.deadline = none
+  entrant.track = Track { counts_from: @clock }
+  @tell(who, :moved)
+}
+
+// Starts a coast if the gesture, which a lift is about to end, should have one.
+fn Model.try_to_glide(edit self, who: Size) -> Bool {
+  :drag(Drag { coasting: some(settings), .. }) | :pinch(Pinch { coasting: some(settings), .. }) =
+    @entrants[who].recogniser else return false
+  touches = @touches(who)
+  if @entrants[who].gesture is none or touches.any(touch => touch.is_down) { return false }
+
+  var velocity = @velocity(who), position = Point.zero()
+  speed = velocity.length()
+  if speed < settings.least_speed { return false }
+  if speed > settings.top_speed { velocity = velocity.scale(settings.top_speed / speed) }
+  for touch in touches { position += touch.position.scale(1.0 / F64(touches.size)) }
+  @entrants[who].glide = Glide { settings, lifted_at: @clock, position, velocity }
+  @report_glide(who)
+  true
+}
+
+fn Model.report_glide(edit self, who: Size) {
+  glide = @entrants[who].glide else panic("it's coasting")
+  @entrants[who].deadline = @clock + glide.settings.interval
+  if glide.velocity.length() == 0.0 { @leave(who, :ended) } else { @tell(who, :moved) }
 }
 
 // Returns whether the entrant took the press.
@@ -218,7 +280,11 @@ fn Model.obey(edit self, who: Size, reply: Reply) {
     }
   }
 
-  if reply.decision == :finish or @is_spent(who) { @leave(who, :ended) }
+  if reply.decision == :finish or @is_spent(who) {
+    if @try_to_glide(who) { return }
+    @leave(who, :ended)
+  }
+
   if was_gesture and @is_live(who) { @tell(who, :moved) }
 }
 
@@ -257,10 +323,22 @@ fn Model.tell(edit self, who: Size, phase: Phase) {
   state = if @entrants[who].recogniser is :custom(custom) { some(custom.state) } else { none }
   name = @entrants[who].name
   velocity = rounded(@velocity(who))
-  @news.push(News { gesture, name, phase, time: @clock, touches: @touches(who), state, velocity })
+  coasted_to = @entrants[who].glide.map(glide => rounded(glide.position))
+  @news.push(News {
+    gesture,
+    name,
+    phase,
+    time: @clock,
+    touches: @touches(who),
+    state,
+    velocity,
+    coasted_to,
+  })
 }
 
-fn Model.velocity(self, who: Size) -> Velocity { @entrants[who].track.velocity(@clock) }
+fn Model.velocity(self, who: Size) -> Velocity {
+  @entrants[who].glide?.velocity else @entrants[who].track.velocity(@clock)
+}
 
 // An entrant is out as soon as one of its presses is another's.
 fn Model.is_live(self, who: Size) -> Bool {
@@ -366,6 +444,7 @@ test "the arena reports what the model does" (seed: Int) {
         touches: report.touches,
         state: report.state,
         velocity: rounded(report.velocity),
+        coasted_to: if report.is_coasting { rounded(report.position) } else { none },
       })
     }
 

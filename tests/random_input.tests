@@ -1,7 +1,7 @@
 // Long random sessions, in which the built-in recognisers meet ones that reply at random.
 import gestures {
-  Arena, Axis, Cause, Contestant, Custom, Decision, Drag, Event, Hold, Pinch, Point, PressId,
-  Recogniser, Reply, Report, Tap, Time, Timer, Touch, Turn, Velocity,
+  Arena, Axis, Cause, Coasting, Contestant, Custom, Decision, Drag, Event, Hold, Pinch, Point,
+  PressId, Recogniser, Reply, Report, Tap, Time, Timer, Touch, Turn, Velocity,
 }
 import random { Rng }
 import ./helpers { Script, at, follow_script }
@@ -70,6 +70,17 @@ fn random_reply(edit rng: Rng, next_press: Int) -> Reply {
 const distances = [0.0, 5.0, 8.0, 40.0]
 const delays = [20ms, 40ms, 50ms, 300ms]
 
+// The odd figures keep speeds off the limits, where a rounding error would decide what happens.
+fn random_coasting(edit rng: Rng) -> Coasting? {
+  if rng.below(3) == 0 { return none }
+  Coasting {
+    least_speed: pick(edit rng, [1.234567, 98.76543]),
+    top_speed: pick(edit rng, [77.71717, 1234.567]),
+    slowing: pick(edit rng, [543.2109, 8765.432]),
+    interval: pick(edit rng, [10ms, 20ms, 90ms]),
+  }
+}
+
 // The thresholds differ from press to press, even for one role.
 fn random_recogniser(edit rng: Rng, role: Role, next_press: Int) -> Recogniser<Actor> {
   slop = pick(edit rng, distances)
@@ -80,15 +91,16 @@ fn random_recogniser(edit rng: Rng, role: Role, next_press: Int) -> Recogniser<A
     max_separation: pick(edit rng, distances),
   }
 
+  coasting = random_coasting(edit rng)
   state = Actor { script: List.filled_by(6, _ => random_reply(edit rng, next_press)) }
   match role {
     :tap => :tap(tap)
     :double => :tap(Tap { ..tap, count: 2 })
     :triple => :tap(Tap { ..tap, count: 3 })
     :hold => :hold(Hold { delay: pick(edit rng, delays), slop })
-    :drag => :drag(Drag { slop, axis: pick(edit rng, Axis.all) })
-    :pinch => :pinch(Pinch { min_pointers: pick(edit rng, [2, 2, 3]), slop })
-    :pan_zoom => :pinch(Pinch { min_pointers: 1, slop })
+    :drag => :drag(Drag { slop, axis: pick(edit rng, Axis.all), coasting })
+    :pinch => :pinch(Pinch { min_pointers: pick(edit rng, [2, 2, 3]), slop, coasting })
+    :pan_zoom => :pinch(Pinch { min_pointers: 1, slop, coasting })
     :solo => :custom(Custom { state, max_presses: 1 })
     :duo => :custom(Custom { state, max_presses: 2 })
     :trio => :custom(Custom { state, max_presses: 3 })
@@ -126,9 +138,20 @@ data Scene {
   is_tidy: Bool = false,
 }
 
+// Other scenes seldom have a triple tap, or several gestures that coast at once.
+const rows_of_taps = Scene { roles: [:tap, :double, :triple], pointers: 1, reach: 1, is_tidy: true }
+
+const flings = Scene {
+  roles: [:drag, :pan_zoom],
+  pointers: pointer_count,
+  reach: 50,
+  is_tidy: true,
+}
+
 const scene_length = 30
 
 fn random_scene(edit rng: Rng) -> Scene {
+  if rng.below(4) == 0 { return pick(edit rng, [flings, flings, rows_of_taps]) }
   if rng.below(3) == 0 { return Scene {} }
   var roles: List<Role> = Role.all
   rng.shuffle(edit roles)

@@ -1,5 +1,5 @@
 // The rules, checked from the reports of long random sessions alone.
-import gestures { Arena, Event, GestureId, Phase, Point, PressId, Report, Time }
+import gestures { Arena, Event, GestureId, Phase, Point, PressId, Report, Time, Transform }
 import random
 import ./helpers { at }
 import ./random_input { Actor, Role, act, give, pointer_count, random_contestants, random_session }
@@ -79,6 +79,44 @@ test "the sessions reach every recogniser and phase, and gestures of several pre
 
   // The three taps never move and are never cancelled.
   expect seen.size == Role.all.size * 4 - 3 * 2 and most_presses >= 4
+}
+
+test "the sessions reach coasts that rest, are caught, are cut short and are cancelled" {
+  var rng = random.new(1), arena = Arena<Role, Actor>.new(), coasting = Set<GestureId>()
+  var fates = Set<(Role, Text)>()
+  for input in random_session(edit rng, 20_000) {
+    for report in give(edit arena, input) {
+      if report.is_coasting { coasting.add(report.gesture) }
+      fate = match report.phase {
+        :moved if not report.is_coasting and coasting.has(report.gesture) => "caught"
+        :ended if report.is_coasting => if report.velocity == at(0, 0) {
+          "rested"
+        } else {
+          "cut short"
+        }
+        :cancelled if report.is_coasting => "cancelled"
+        else => continue
+      }
+
+      fates.add((report.name, fate))
+    }
+  }
+
+  // Only the drag and the pinch from one finger can coast.
+  expect fates.size == 2 * 4
+}
+
+test "a gesture's changes add up to its total, through coasts and catches" (seed: Int) {
+  var rng = random.new(seed), arena = Arena<Role, Actor>.new(), totals = Map<GestureId, Transform>()
+  for input in random_session(edit rng, 150) {
+    for report in give(edit arena, input) {
+      expected = (totals.get(report.gesture) else Transform {}).then(report.change)
+      expect (report.total.scale / expected.scale - 1.0).abs() < 1e-9
+      expect (report.total.offset - expected.offset).length()
+        < 1e-9 * (1.0 + expected.offset.length())
+      totals[report.gesture] = report.total
+    }
+  }
 }
 
 test "the rules hold at any times and positions" (
