@@ -1,5 +1,5 @@
 // An on-screen keyboard that tells strikes from slides, with two recognisers of its own. Each
-// finger plays separately.
+// finger plays separately, and a slide shows how fast it's going.
 import gestures { Arena, Contestant, Custom, Event, Point, Reply, Time, Turn }
 
 const key_width = 40.0
@@ -54,9 +54,14 @@ fn main() {
   var arena = Arena<Text, Playing>.new()
   for (time, event) in recording {
     for report in arena.feed(time, event, step) {
-      if report.state is some(:strike(key) | :slide(key)) {
-        Console.print("{report.time.ms()} ms: {report.name} {report.phase.name} on key {key}")
+      place = match report.state {
+        some(:strike(key)) => "key {key}"
+        some(:slide(key)) =>
+          "key {key} at {(report.velocity.x.abs() / key_width).to_fixed(1)} keys a second"
+        none => continue
       }
+
+      Console.print("{report.time.ms()} ms: {report.name} {report.phase.name} on {place}")
     }
   }
 }

@@ -1,7 +1,8 @@
 // A map viewer. One finger pans, two zoom, a tap selects, a double tap zooms in and a hold drops a
-// pin. The pointer events are recorded ones.
+// pin. A flung map coasts until it comes to rest or a finger catches it. The pointer events are
+// recorded ones.
 import gestures {
-  Arena, Contestant, Event, Hold, Pinch, Point, Report, Tap, Time, Transform, no_custom,
+  Arena, Coasting, Contestant, Event, Hold, Pinch, Point, Report, Tap, Time, Transform, no_custom,
 }
 
 type Action = select | zoom_in | drop_pin | pan_zoom
@@ -10,15 +11,18 @@ const contestants: List<Contestant<Action>> = [
   Contestant { name: :select, recogniser: :tap(Tap {}) },
   Contestant { name: :zoom_in, recogniser: :tap(Tap { count: 2 }) },
   Contestant { name: :drop_pin, recogniser: :hold(Hold {}) },
-  Contestant { name: :pan_zoom, recogniser: :pinch(Pinch { min_pointers: 1 }) },
+  Contestant {
+    name: :pan_zoom,
+    recogniser: :pinch(Pinch { min_pointers: 1, coasting: Coasting {} }),
+  },
 ]
 
 // The view takes a point on the map to its place on the screen.
 type Viewer { arena: Arena<Action> = Arena.new(), view: Transform = Transform {} }
 
 fn Viewer.on_pointer(edit self, time: Time, event: Event<Action>) {
-  // An event can arrive just after a frame has fired a later deadline. It's better handled late
-  // than refused.
+  // An event can arrive just after a frame has fired a later deadline, and often does while the map
+  // coasts. It's better handled late than refused.
   for report in @arena.feed(max(time, @arena.now()), event, no_custom) { @act(report) }
 }
 
@@ -36,7 +40,13 @@ fn Viewer.act(edit self, report: Report<Action>) {
     }
     :pan_zoom => {
       @view = @view.then(report.change)
-      say(report, "view {report.phase.name}: {@view.scale}x, corner at {@place(at(0, 0))}")
+      doing = if report.is_coasting and report.phase == :moved {
+        "coasting"
+      } else {
+        report.phase.name
+      }
+
+      say(report, "view {doing}: {@view.scale}x, corner at {@place(at(0, 0))}")
     }
   }
 }
@@ -44,7 +54,7 @@ fn Viewer.act(edit self, report: Report<Action>) {
 // What's on the map at a point of the screen.
 fn Viewer.place(self, on_screen: Point) -> Text {
   on_map = (on_screen - @view.offset).scale(1.0 / @view.scale)
-  "({on_map.x}, {on_map.y})"
+  "({on_map.x.round_to(2)}, {on_map.y.round_to(2)})"
 }
 
 fn say(report: Report<Action>, text: Str) { Console.print("{report.time.ms()} ms: {text}") }
@@ -74,6 +84,16 @@ fn main() {
     // A hold.
     (3000ms, :press(1, at(140, 100), contestants)),
     (4000ms, :lift(1, at(140, 100))),
+
+    // A fling, which a finger catches without selecting anything.
+    (5000ms, :press(1, at(300, 100), contestants)),
+    (5100ms, :lift(1, at(200, 100))),
+    (5140ms, :press(1, at(100, 100), contestants)),
+    (5200ms, :lift(1, at(100, 100))),
+
+    // A gentle fling, which comes to rest.
+    (6000ms, :press(1, at(100, 100), contestants)),
+    (6100ms, :lift(1, at(100, 88))),
   ]
 
   var viewer = Viewer {}, frame = 0ms
@@ -85,4 +105,6 @@ fn main() {
 
     viewer.on_pointer(time, event)
   }
+
+  while viewer.arena.next_deadline() is some(deadline) { viewer.on_frame(deadline) }
 }

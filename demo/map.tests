@@ -1,6 +1,6 @@
 import system { FakeLog, FakeStdout }
 
-test "the map follows the fingers" {
+test "the map follows the fingers, coasts and is caught" {
   var stdout = FakeStdout.new()
   code = with Console = edit stdout, Log = FakeLog.new() { main() }
   expect code == 0
@@ -13,5 +13,17 @@ test "the map follows the fingers" {
     "1250 ms: view ended: 2x, corner at (150, 50)",
     "2200 ms: zoom in to 4x",
     "3500 ms: pin (210, 100)",
+    "5100 ms: view began: 4x, corner at (200, 75)",
+    "5100 ms: view coasting: 4x, corner at (200, 75)",
+    "5116 ms: view coasting: 4x, corner at (203.94, 75)",
+    "5132 ms: view coasting: 4x, corner at (207.74, 75)",
+    "5140 ms: view moved: 4x, corner at (209.6, 75)",
+    "5200 ms: view ended: 4x, corner at (209.6, 75)",
+    "6100 ms: view began: 4x, corner at (209.6, 78)",
+    "6100 ms: view coasting: 4x, corner at (209.6, 78)",
+    "6116 ms: view coasting: 4x, corner at (209.6, 78.42)",
+    "6132 ms: view coasting: 4x, corner at (209.6, 78.7)",
+    "6148 ms: view coasting: 4x, corner at (209.6, 78.86)",
+    "6164 ms: view ended: 4x, corner at (209.6, 78.9)",
   ]
 }
