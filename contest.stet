@@ -75,7 +75,10 @@ fn Contest.press(
 // Stops a coast, and has its gesture follow a new press instead. No recogniser has a say in that.
 fn Contest.catch_coast(edit self, at: Size, touch: Touch) {
   proved require at < @attempts.size and @attempts[at].stage == :running
-  proved require @is_unwon(touch.press)
+  proved require @is_unwon(touch.press) and touch.is_down
+  claim every other: PointerId {
+    if @follows(other) { other == touch.pointer or (old self).follows(other) }
+  }
 
   @attempts[at].stop_coasting(@now)
   @join(at, touch)
