@@ -20,6 +20,11 @@ type Attempt<Name: Owned + Copy + Equal, State: Owned + Copy> {
     }
   }
 
+  // Only a recogniser that's set to coast does so, and no pointer's event can reach it meanwhile.
+  claim if @motion.coast is not none {
+    @recogniser.coasting() is not none and every touch in @touches { not touch.is_down }
+  }
+
 fn holds(touches: [Touch], press: PressId) -> Bool {
   claim result == any touch in touches { touch.press == press }
 
@@ -82,7 +87,7 @@ fn Attempt.is_ahead_of(self, claimant: Attempt<Name, State>) -> Bool {
 }
 
 fn Attempt.add_touch(edit self, touch: Touch) {
-  proved require not @follows(touch.pointer)
+  proved require not @follows(touch.pointer) and not @is_coasting()
 
   @touches.push(touch)
   if @stage == :running {
@@ -132,6 +137,13 @@ fn Attempt.ask(
   cause: Cause,
   step: pure fn(edit State, Turn) -> Reply,
 ) -> Reply {
+  // A coast that has come to rest asks for no more turns.
+  claim if cause is :deadline and (old self).stage == :running and (old self).is_at_rest(time) {
+    result.timer == :keep and result.decision is :wait | :claim | :finish
+  }
+
+  claim identical(self, Attempt { ..old self, recogniser: @recogniser })
+
   has_begun = @stage == :running
   velocity = @motion.velocity(time)
   @recogniser.reply(Turn { time, cause, touches: @touches, has_begun, velocity }, step)

@@ -64,14 +64,29 @@ fn Coast.velocity(self, now: Time) -> Velocity {
 // How far it has got from its start.
 fn Coast.shift(self) -> Point { @direction.scale(@distance) }
 
+fn Coast.distance_to_rest(self) -> F64 { @first_speed / @slowing * @first_speed / 2.0 }
+
 // Goes on to where it is at `now`, and returns how far that took it.
 fn Coast.advance(edit self, now: Time) -> Point {
+  claim identical(self, Coast { ..old self, distance: @distance })
+
+  // It never turns back or overshoots, and where it rests owes nothing to the earlier reports.
+  claim if old @distance <= @distance_to_rest() {
+    old @distance <= @distance <= @distance_to_rest()
+  }
+
+  claim if @speed(now) == 0.0 { identical(@distance, @distance_to_rest()) }
+
   speed = @speed(now)
-  to_rest = @first_speed / @slowing * @first_speed / 2.0
   so_far = (@first_speed + speed) / 2.0 * micros_between(@started_at, now) / micros_per_second
+  before = @distance
 
   // Near rest, a step can be smaller than a rounding error, which mustn't turn the coast back.
-  before = @distance
-  @distance = if speed > 0.0 { min(max(before, so_far), to_rest) } else { to_rest }
+  if speed == 0.0 {
+    @distance = @distance_to_rest()
+  } else if so_far > before {
+    @distance = min(so_far, @distance_to_rest())
+  }
+
   @direction.scale(@distance - before)
 }

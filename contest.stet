@@ -52,6 +52,23 @@ fn Contest.press(
     if @follows(other) { other == pointer or (old self).follows(other) }
   }
 
+  // The oldest coast that the press lists wins it and stops, the others end, and no attempt starts.
+  claim every at, before in old @attempts {
+    if before.is_in_reach_of(contestants) {
+      if any older in (old @attempts)[..at] { older.is_in_reach_of(contestants) } {
+        @attempts[at].stage == :over
+      } else {
+        has_won(@returned + @reports, before.id, PressId(old @press_count))
+          and @attempts[at].stage == :running
+          and not @attempts[at].is_coasting()
+      }
+    }
+  }
+
+  claim if any before in old @attempts { before.is_in_reach_of(contestants) } {
+    @attempts.size == old @attempts.size
+  }
+
   // If the pointer is down already, its lift was lost, and the old press would otherwise never end.
   @cancel(pointer)
 
@@ -76,6 +93,13 @@ fn Contest.press(
 fn Contest.catch_coast(edit self, at: Size, touch: Touch) {
   proved require at < @attempts.size and @attempts[at].stage == :running
   proved require @is_unwon(touch.press) and touch.is_down
+  claim has_won(@returned + @reports, (old @attempts)[at].id, touch.press)
+  claim @attempts.size == old @attempts.size
+  claim @attempts[at].stage == :running and not @attempts[at].is_coasting()
+  claim every other, before in old @attempts {
+    other == at or @attempts[other].is_unchanged_or_beaten(before)
+  }
+
   claim every other: PointerId {
     if @follows(other) { other == touch.pointer or (old self).follows(other) }
   }
@@ -87,6 +111,23 @@ fn Contest.catch_coast(edit self, at: Size, touch: Touch) {
 
 // Ends the coasts that a press could have caught, and didn't.
 fn Contest.end_coasts(edit self, contestants: [Contestant<Name, State>]) {
+  claim @attempts.size == old @attempts.size
+  claim every at, before in old @attempts {
+    if before.is_in_reach_of(contestants) {
+      @attempts[at].stage == :over
+    } else {
+      identical(@attempts[at], before)
+    }
+  }
+
+  claim every gesture: GestureId {
+    every press: PressId {
+      if has_won(old @returned + old @reports, gesture, press) {
+        has_won(@returned + @reports, gesture, press)
+      }
+    }
+  }
+
   for at in 0..@attempts.size {
     if @attempts[at].is_catchable_by(contestants) { @stop(at, :ended) }
   }
@@ -129,6 +170,7 @@ fn Contest.offer(
 ) -> Entry {
   proved require at < @attempts.size and @attempts[at].stage != :over
   proved require @is_unwon(touch.press) and not @attempts[at].follows(touch.pointer)
+  proved require not @attempts[at].is_coasting()
   claim result == :won or @is_unwon(touch.press)
   claim every other: PointerId {
     if @follows(other) { other == touch.pointer or (old self).follows(other) }
@@ -173,6 +215,7 @@ fn Contest.offer(
 fn Contest.join(edit self, at: Size, touch: Touch) {
   proved require at < @attempts.size and @attempts[at].stage != :over
   proved require @is_unwon(touch.press) and not @attempts[at].follows(touch.pointer)
+  proved require not @attempts[at].is_coasting()
   claim every other: PointerId {
     if @follows(other) { other == touch.pointer or (old self).follows(other) }
   }
@@ -227,6 +270,13 @@ fn Contest.fire(edit self, deadline: Time, step: pure fn(edit State, Turn) -> Re
   // A recogniser is told the time of its deadline, however late the tick was.
   claim before Recogniser.reply(_, turn, _) { turn.cause is :deadline and turn.time == deadline }
 
+  // A coast that has come to rest ends at its deadline.
+  claim every at, before in old @attempts {
+    if before.stage == :running and before.deadline == deadline and before.is_at_rest(deadline) {
+      @attempts[at].stage == :over
+    }
+  }
+
   // No gesture misses its turn, and no other deadline is disturbed.
   claim every attempt in old @attempts {
     if attempt.stage == :running and attempt.deadline == deadline { mentions(@reports, attempt.id) }
@@ -245,20 +295,38 @@ fn Contest.fire(edit self, deadline: Time, step: pure fn(edit State, Turn) -> Re
       if other >= at or before.deadline != deadline {
         @attempts[other].is_unchanged_or_beaten(before)
       } else {
-        before.stage != :running or mentions(@reports, before.id)
+        before.stage != :running
+          or (mentions(@reports, before.id)
+            and (not before.is_at_rest(deadline) or @attempts[other].stage == :over))
       }
     }
 
     edit attempt = @attempts[at]
     if attempt.stage == :over or attempt.deadline != deadline { continue }
     attempt.deadline = none
+    spec rests = attempt.stage == :running and attempt.is_at_rest(deadline)
+    prove rests
+      == ((old @attempts)[at].stage == :running and (old @attempts)[at].is_at_rest(deadline))
     reply = attempt.ask(@now, :deadline, step)
     @apply(at, reply)
+    prove if rests {
+      every touch in @attempts[at].touches { not @attempts[at].follows(touch.pointer) }
+    }
+
+    prove if rests { @attempts[at].stage == :over }
   }
 }
 
 fn Contest.cancel(edit self, pointer: PointerId) {
   claim not @follows(pointer)
+  claim @attempts.size == old @attempts.size
+  claim every at, before in old @attempts {
+    if before.follows(pointer) {
+      @attempts[at].stage == :over
+    } else {
+      identical(@attempts[at], before)
+    }
+  }
 
   for at in 0..@attempts.size {
     if @attempts[at].find_down(pointer) is not none { @stop(at, :cancelled) }

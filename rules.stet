@@ -121,6 +121,17 @@ spec fn Contest.is_unwon(self, press: PressId) -> Bool {
     and every attempt in @attempts { attempt.stage != :running or not attempt.contests(press) }
 }
 
+// Whether this is a coasting gesture whose name a press lists.
+spec fn Attempt.is_in_reach_of(self, contestants: [Contestant<Name, State>]) -> Bool {
+  @stage == :running
+    and @motion.coast is not none
+    and any contestant in contestants { contestant.name == @name }
+}
+
+spec fn Attempt.is_at_rest(self, time: Time) -> Bool {
+  @motion.coast is some(coast) and coast.speed(time) == 0.0
+}
+
 spec fn Contest.is_between_rounds(self) -> Bool {
   @reports.size == 0 and every attempt in @attempts { attempt.stage != :over }
 }
@@ -326,4 +337,16 @@ spec fn have_distinct_names<Name: Owned + Copy + Equal, State: Owned + Copy>(
   every at in 0..contestants.size {
     every earlier in 0..at { contestants[earlier].name != contestants[at].name }
   }
+}
+
+pub proof fn Coast.never_speeds_up(self, earlier: Time, later: Time) {
+  require @started_at <= earlier <= later, @first_speed.is_finite()
+  claim 0.0 <= @speed(later) <= @speed(earlier)
+}
+
+// The margin is for rounding errors, which the prover only follows for numbers in a range.
+pub proof fn Coast.comes_to_rest(self, time: Time) {
+  require 1e-30 <= @first_speed <= 1e30, 1e-30 <= @slowing <= 1e30
+  require F64(time.micros() - @started_at.micros()) >= 1.000001e6 * @first_speed / @slowing
+  claim @speed(time) == 0.0
 }
