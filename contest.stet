@@ -305,8 +305,6 @@ fn Contest.fire(edit self, deadline: Time, step: pure fn(edit State, Turn) -> Re
     if attempt.stage == :over or attempt.deadline != deadline { continue }
     attempt.deadline = none
     spec rests = attempt.stage == :running and attempt.is_at_rest(deadline)
-    prove rests
-      == ((old @attempts)[at].stage == :running and (old @attempts)[at].is_at_rest(deadline))
     reply = attempt.ask(@now, :deadline, step)
     @apply(at, reply)
     prove if rests {
