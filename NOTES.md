@@ -1,10 +1,10 @@
 # Notes
 
 ## Open questions about the spec
-- **Does a move add to the velocity if it's stamped with the very time that movement counts from?**
-  It doesn't, since there's no time to spread it over, though it's still in the total. So a finger
-  that lands and moves at 0 ms, and lifts there at 10 ms, doesn't coast. The alternative is to count
-  it, which overstates the speed when a late press and its first move are both passed at `now()`.
+- **Where should a coast rest if the nearest notch is behind the place where it lifted?** The ticket
+  says on the nearest, but rule 8 says that it never turns back. So it takes the first notch ahead.
+  With a spacing of 40, a lift at 10 at 100 a second would have rested at 12.5, and goes on to 40,
+  not back to 0. The alternatives are to let it turn back, or to end it between notches.
 
 ## Rules that must always hold
 1. No press goes to two gestures.
@@ -20,6 +20,8 @@
 8. A coast never speeds up or turns back. Where it comes to rest depends only on its start and its
    speed settings, however the clock is ticked and whatever the interval.
 9. A press that catches a gesture goes to no other.
+10. A coast with notches that's left to run ends on a notch, to within rounding, and on the same one
+    whatever the interval.
 
 These hold whatever a custom recogniser replies.
 
@@ -56,6 +58,8 @@ These hold whatever a custom recogniser replies.
   If its movement has counted for less time, that's used, and if for none, the velocity is zero.
 - The centre moves evenly from the time that movement counts from, through each time at which one of
   its fingers had an event, and is still since the last. A finger that comes or goes adds nothing.
+- A move stamped with the very time that movement counts from is in the total, but not in the
+  velocity.
 - The turn that offers a press shows the velocity from before it's taken. A press that's declined
   makes no difference to the velocity.
 
@@ -64,12 +68,26 @@ These hold whatever a custom recogniser replies.
   it, at a finite speed that's not below the least speed. A cancelled gesture never does, nor a pinch
   that ends with a finger down, as one with a minimum of two or more always does.
 - It sets off at that velocity, cut down to the top speed even if that's below the least speed, and
-  slows evenly to rest in a straight line. A drag's axis doesn't limit the direction.
+  slows evenly to rest in a straight line. A drag's axis only limits the direction if it has notches.
 - It's reported as moved at the lift and every interval after, and ends at the first of those
   deadlines by which it has come to rest. If the clock's range runs out first, it ends there.
 - Its position, change and total carry on with no change of scale, its velocity is the coast's, and
   its touches stay where they lifted. Its ending or cancellation says that it's coasting.
 - A reset cancels it where it has got to. Events of a pointer that has lifted don't affect it.
+
+### Notches
+- A notch is wherever a drag's total offset along its axis is the origin plus or minus a whole number
+  of spacings. Both are speed settings. They do nothing while a finger is down, for a drag whose axis
+  is both, or for a pinch.
+- Only the part of the lift's velocity along the axis has to be finite and not below the least speed,
+  is cut down to the top speed, and sets the coast off.
+- It rests on the notch nearest to where its slowing would have brought it, leaving out any that's
+  behind it. Of two equally near, to within rounding, it takes the one farther on. It slows evenly,
+  at whatever rate that takes.
+- If it lifts on that very notch, to within rounding, it's reported as setting off, goes nowhere, and
+  ends at its first deadline.
+- A lift that's too slow, a catch, a reset or the end of the clock's range stops it where it is, on a
+  notch or not.
 
 ### Catching
 - A press that lists a coasting gesture's name catches it, whatever recogniser it lists under that
