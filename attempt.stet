@@ -59,7 +59,7 @@ fn Attempt.set_off(edit self, now: Time) -> Bool {
 
   settings = @recogniser.coasting() else return false
   if @is_coasting() or @touches.any(touch => touch.is_down) { return false }
-  @motion.coast = Coast.new(settings, @motion.velocity(now), @motion.total, now)
+  @motion.coast = Coast.new(settings, @recogniser.axis(), @motion.velocity(now), @motion.total, now)
   true
 }
 

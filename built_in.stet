@@ -68,9 +68,17 @@ fn Axis.measure(self, travel: Point) -> F64 {
   }
 }
 
+fn Axis.part_of(self, vector: Point) -> Point {
+  match self {
+    :both => vector
+    :horizontal => Point { x: vector.x, y: 0.0 }
+    :vertical => Point { x: 0.0, y: vector.y }
+  }
+}
+
 fn Drag.reply(self, turn: Turn) -> Reply {
   has_left = turn.touches.any(touch => @axis.measure(touch.travel()) > @slop)
-  if (turn.has_begun or has_left) and @coasting?.reply(turn) is some(reply) { return reply }
+  if (turn.has_begun or has_left) and @coasting?.reply(turn, @axis) is some(reply) { return reply }
   Reply { decision: if has_left { :claim } else { :wait } }
 }
 
@@ -94,7 +102,7 @@ fn Pinch.reply(self, turn: Turn) -> Reply {
   has_left = turn.touches.any(touch => touch.travel().length() > @slop)
   is_pinching = turn.has_begun or (has_enough and has_left)
   keeps_enough = turn.touches.count(touch => touch.is_down) >= @min_pointers
-  if is_pinching and @coasting?.reply(turn) is some(reply) { return reply }
+  if is_pinching and @coasting?.reply(turn, :both) is some(reply) { return reply }
 
   // One reply can't both claim and release, so a press whose lift begins the pinch is released on a
   // later turn.

@@ -13,11 +13,19 @@ pub data Coasting {
   top_speed: Rate = 4000.0,  // A faster lift sets off at this speed.
   slowing: Rate = 2000.0,    // The speed that's lost each second.
   interval: Delay = 16ms,    // The time from one report to the next.
+  notches: Notches? = none,  // These only count for a horizontal or vertical drag.
 }
 
+// Where a drag's coast may come to rest: wherever its total offset along its axis is `origin` plus
+// or minus a whole number of spacings.
+pub data Notches { spacing: Spacing, origin: Offset = 0.0 }
+
+pub type Spacing = F64 where it > 0.0 and it.is_finite()
+pub type Offset = F64 where it.is_finite()
+
 // The reply that starts or continues a coast, if this turn of a gesture calls for one.
-fn Coasting.reply(self, turn: Turn) -> Reply? {
-  speed = speed_of(turn.velocity)
+fn Coasting.reply(self, turn: Turn, axis: Axis) -> Reply? {
+  speed = speed_of(@part_that_coasts(turn.velocity, axis))
   carries_on = match turn.cause {
     :lifted(_) =>
       turn.touches.all(touch => not touch.is_down) and speed.is_finite() and speed >= @least_speed
@@ -26,6 +34,10 @@ fn Coasting.reply(self, turn: Turn) -> Reply? {
   }
 
   if carries_on { Reply { decision: :claim, timer: :start(@interval) } } else { none }
+}
+
+fn Coasting.part_that_coasts(self, velocity: Velocity, axis: Axis) -> Velocity {
+  if @notches is none { velocity } else { axis.part_of(velocity) }
 }
 
 // Unlike `length`, this doesn't overflow or vanish on the way to an answer that fits.
@@ -38,18 +50,57 @@ type Coast {
   direction: Point,  // Of length 1.
   first_speed: F64,
   slowing: Rate,
+  distance_to_rest: F64,
   distance: F64 = 0.0,  // How far it had got when it was last reported.
 }
 
-fn Coast.new(settings: Coasting, velocity: Velocity, total: Transform, now: Time) -> Coast {
+fn Coast.new(
+  settings: Coasting,
+  axis: Axis,
+  at_lift: Velocity,
+  total: Transform,
+  now: Time,
+) -> Coast {
+  velocity = settings.part_that_coasts(at_lift, axis)
   speed = speed_of(velocity)
-  Coast {
+  first_speed = min(speed, settings.top_speed)
+  free = Coast {
     started_at: now,
     total_at_start: total,
     direction: velocity.map(each => each / speed),
-    first_speed: min(speed, settings.top_speed),
+    first_speed,
     slowing: settings.slowing,
+    distance_to_rest: first_speed / settings.slowing * first_speed / 2.0,
   }
+
+  notches = settings.notches else return free
+  if axis == :both { return free }
+
+  // Measuring from a notch near 0 keeps a distant origin from costing precision.
+  notch = notches.origin % notches.spacing
+  start = axis.part_of(total.offset.map(each => each - notch)).dot(free.direction)
+  distance = distance_to_notch(start, free.distance_to_rest, notches.spacing)
+
+  // If a float can't count the notches on the way, any place is within rounding of one.
+  if distance.is_finite() { free.resting_after(distance) } else { free }
+}
+
+// How far a coast goes, if it sets off `start` past some notch and would have gone `free_distance`.
+fn distance_to_notch(start: F64, free_distance: F64, spacing: Spacing) -> F64 {
+  nearest = ((start + free_distance) / spacing + 0.5).floor()
+
+  // The nearest may be behind it, and a coast never turns back.
+  first_in_reach = (start / spacing).ceil()
+  max(0.0, max(nearest, first_in_reach) * spacing - start)
+}
+
+// The same coast, slowing at whatever rate brings it to rest after this distance.
+fn Coast.resting_after(self, distance: F64) -> Coast {
+  rate = @first_speed / distance * @first_speed / 2.0
+
+  // The rate needn't fit in a float. It's infinite for a coast that sets off on its own notch.
+  slowing = rate.clamp(F64.smallest_normal(), F64.max_value())
+  Coast { ..self, slowing, distance_to_rest: distance }
 }
 
 fn Coast.speed(self, now: Time) -> F64 {
@@ -64,18 +115,14 @@ fn Coast.velocity(self, now: Time) -> Velocity {
 // How far it has got from its start.
 fn Coast.shift(self) -> Point { @direction.scale(@distance) }
 
-fn Coast.distance_to_rest(self) -> F64 { @first_speed / @slowing * @first_speed / 2.0 }
-
 // Goes on to where it is at `now`, and returns how far that took it.
 fn Coast.advance(edit self, now: Time) -> Point {
   claim identical(self, Coast { ..old self, distance: @distance })
 
   // It never turns back or overshoots, and where it rests owes nothing to the earlier reports.
-  claim if old @distance <= @distance_to_rest() {
-    old @distance <= @distance <= @distance_to_rest()
-  }
+  claim if old @distance <= @distance_to_rest { old @distance <= @distance <= @distance_to_rest }
 
-  claim if @speed(now) == 0.0 { identical(@distance, @distance_to_rest()) }
+  claim if @speed(now) == 0.0 { identical(@distance, @distance_to_rest) }
 
   speed = @speed(now)
   so_far = (@first_speed + speed) / 2.0 * micros_between(@started_at, now) / micros_per_second
@@ -83,9 +130,9 @@ fn Coast.advance(edit self, now: Time) -> Point {
 
   // Near rest, a step can be smaller than a rounding error, which mustn't turn the coast back.
   if speed == 0.0 {
-    @distance = @distance_to_rest()
+    @distance = @distance_to_rest
   } else if so_far > before {
-    @distance = min(so_far, @distance_to_rest())
+    @distance = min(so_far, @distance_to_rest)
   }
 
   @direction.scale(@distance - before)

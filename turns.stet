@@ -92,6 +92,10 @@ fn Recogniser.coasting(self) -> Coasting? {
   }
 }
 
+fn Recogniser.axis(self) -> Axis {
+  if self is :drag(drag) { drag.axis } else { :both }
+}
+
 fn Recogniser.max_presses(self) -> PressCount {
   match self {
     :tap(tap) => tap.count

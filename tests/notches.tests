@@ -1,0 +1,129 @@
+// A flung drag that comes to rest on a notch.
+import gestures { Axis, Coasting, Contestant, Drag, Notches, Offset, Pinch, Point, Report, Spacing }
+import ./helpers { Screen, Script, at, describe, follow_script, is_close, named, origin }
+
+const rows = Coasting { notches: Notches { spacing: 40.0 } }
+const shifted_rows = Coasting { notches: Notches { spacing: 40.0, origin: 10.0 } }
+
+fn wheel(coasting: Coasting = rows, axis: Axis = :vertical) -> Contestant<Text, Script> {
+  named("wheel", :drag(Drag { axis, coasting }))
+}
+
+// A finger lands on the origin at 0 ms, and lifts at 100 ms.
+fn Screen.fling(
+  edit self,
+  contestant: Contestant<Text, Script>,
+  to: Point,
+) -> List<Report<Text, Script>> {
+  @play([(0ms, :press(1, origin, [contestant])), (100ms, :lift(1, to))])
+}
+
+// All the reports of a fling that's left to run.
+fn spin(contestant: Contestant<Text, Script>, to: Point) -> List<Report<Text, Script>> {
+  var screen = Screen {}
+  reports = screen.fling(contestant, to) + screen.run(1h)
+  expect screen.arena.is_idle()
+  reports
+}
+
+// When a coast ended, in ms, and its total offset then.
+fn rest(reports: [Report<Text, Script>]) -> (Int, Point) {
+  last = reports.last() else panic("it's a gesture")
+  expect last.phase == :ended and last.is_coasting and last.velocity == origin
+  (last.time.ms(), last.total.offset)
+}
+
+test "a flung wheel sets off at the lift's speed, and slows evenly to the nearest notch" {
+  reports = spin(wheel(), at(0, 100))
+  expect describe(reports[..3])
+    == ["100 wheel began [1]", "100 wheel moved [1]", "116 wheel moved [1]"]
+  expect reports[1].is_coasting and reports[1].velocity == at(0, 1000)
+  expect reports[2].total.offset.map(each => each.round_to(3)) == Point { x: 0.0, y: 115.754 }
+  expect reports[2].velocity.map(each => each.round_to(3)) == Point { x: 0.0, y: 969.231 }
+  expect rest(reports) == (628, at(0, 360))
+  expect rest(spin(wheel(Coasting { ..rows, interval: 100ms }), at(0, 100))) == (700, at(0, 360))
+}
+
+test "a horizontal drag stops short, if that notch is nearer" {
+  expect rest(spin(wheel(axis: :horizontal), at(-90, 0))) == (532, at(-280, 0))
+}
+
+test "the origin shifts the notches, and a tie goes to the one farther on" {
+  expect rest(spin(wheel(shifted_rows), at(0, 100))) == (644, at(0, 370))
+  expect rest(spin(wheel(shifted_rows), at(0, -100))) == (612, at(0, -350))
+
+  mirrored = Coasting { notches: Notches { spacing: 40.0, origin: -10.0 } }
+  expect rest(spin(wheel(mirrored), at(0, -100))) == (644, at(0, -370))
+}
+
+test "only the velocity along the axis is cut down to the top speed, and sets off" {
+  reports = spin(wheel(), at(300, 510))
+  expect reports[..2].map(report => (report.velocity, report.is_coasting))
+    == [(at(3000, 5100), false), (at(0, 4000), true)]
+  expect rest(reports) == (2116, at(300, 4520))
+}
+
+test "a lift that's too slow along the axis ends the drag where it is" {
+  var screen = Screen {}
+  last = screen.play([
+    (0ms, :press(1, origin, [wheel()])),
+    (100ms, :move(1, at(0, 100))),
+    (200ms, :move(1, at(0, 100))),
+    (300ms, :lift(1, at(100, 104))),
+  ]).last() else panic("it's a drag")
+
+  expect describe([last]) == ["300 wheel ended [1]"] and screen.arena.is_idle()
+  expect last.total.offset == at(100, 104)
+    and last.velocity == at(1000, 40)
+    and not last.is_coasting
+}
+
+test "a catch stops a wheel between notches, and it keeps its own" {
+  var screen = Screen {}
+  _ = screen.fling(wheel(), at(0, 100))
+  caught = screen.play([(360ms, :press(2, at(0, 500), [wheel(shifted_rows)]))]).last()
+    else panic("it's caught")
+  expect is_close(caught.total.offset, at(0, 295)) and not caught.is_coasting
+
+  reports = screen.play([(460ms, :lift(2, at(0, 600)))]) + screen.run(1h)
+  (time, offset) = rest(reports)
+  expect time == 956 and is_close(offset, at(0, 640))
+  expect is_close(reports[reports.size - 1].position, at(0, 845))
+}
+
+test "a reset cancels a wheel between notches" {
+  var screen = Screen {}
+  _ = screen.fling(wheel(), at(0, 100))
+  last = screen.arena.reset(360ms, follow_script).last() else panic("it's cancelled")
+  expect describe([last]) == ["360 wheel cancelled [1]"]
+  expect is_close(last.total.offset, at(0, 295)) and is_close(last.velocity, at(0, 500))
+}
+
+test "notches do nothing for a drag whose axis is both, or for a pinch" {
+  expect rest(spin(wheel(axis: :both), at(0, 100))) == (612, at(0, 350))
+
+  to = each(at(0, 100), at(70, -30))
+  plain = spin(wheel(Coasting {}, :both), to)
+  expect spin(wheel(axis: :both), to) == plain
+  expect spin(named("wheel", :pinch(Pinch { min_pointers: 1, coasting: rows })), to) == plain
+}
+
+test "without notches, the axis doesn't limit a coast's direction" {
+  expect rest(spin(wheel(Coasting {}), at(60, 80))) == (612, at(210, 280))
+}
+
+test "a coast whose nearest notch is behind it goes on to the next" {
+  sign = each(1, -1)
+  expect rest(spin(wheel(), at(0, 10 * sign))) == (708, at(0, 40 * sign))
+}
+
+test "a coast that sets off on its nearest notch stays there" {
+  reports = spin(wheel(shifted_rows), at(0, 10))
+  expect reports[1].is_coasting and reports[1].velocity == at(0, 100)
+  expect rest(reports) == (116, at(0, 10))
+}
+
+test "a spacing has to be positive and finite, and an origin finite" {
+  expect Spacing.of(each(0.0, -1.0, F64.infinity(), F64.nan())) is none
+  expect Offset.of(each(F64.infinity(), -F64.infinity(), F64.nan())) is none
+}
