@@ -82,21 +82,27 @@ fn Coast.new(
   distance = distance_to_notch(start, free.distance_to_rest, notches.spacing)
 
   // If a float can't count the notches on the way, any place is within rounding of one.
-  if distance.is_finite() { free.resting_after(distance) } else { free }
+  if distance.is_finite() { free.resting_after(max(0.0, distance)) } else { free }
 }
 
-// How far a coast goes, if it sets off `start` past some notch and would have gone `free_distance`.
+// A difference below this, relative to a coast's distances, is taken for rounding error.
+const notch_tolerance = 1e-12
+
+// How far ahead a coast's notch is, if it sets off `start` past some notch and would have gone
+// `free_distance`. One that it sets off on may be a rounding error behind it.
 fn distance_to_notch(start: F64, free_distance: F64, spacing: Spacing) -> F64 {
-  nearest = ((start + free_distance) / spacing + 0.5).floor()
+  slack = min((start.abs() + free_distance) * notch_tolerance, spacing / 4.0)
+  nearest = ((start + free_distance + slack) / spacing + 0.5).floor()
 
   // The nearest may be behind it, and a coast never turns back.
-  first_in_reach = (start / spacing).ceil()
-  max(0.0, max(nearest, first_in_reach) * spacing - start)
+  first_in_reach = ((start - slack) / spacing).ceil()
+  max(nearest, first_in_reach) * spacing - start
 }
 
 // The same coast, slowing at whatever rate brings it to rest after this distance.
 fn Coast.resting_after(self, distance: F64) -> Coast {
-  rate = @first_speed / distance * @first_speed / 2.0
+  // Rounding up leaves no trace of speed at the time of rest, which would cost it another interval.
+  rate = @first_speed / distance * @first_speed / 2.0 * (1.0 + 4.0 * F64.epsilon())
 
   // The rate needn't fit in a float. It's infinite for a coast that sets off on its own notch.
   slowing = rate.clamp(F64.smallest_normal(), F64.max_value())

@@ -123,6 +123,47 @@ test "a coast that sets off on its nearest notch stays there" {
   expect rest(reports) == (116, at(0, 10))
 }
 
+test "a rounding error doesn't carry a coast off the notch that it set off on" {
+  fine = Coasting { notches: Notches { spacing: 13.7 }, slowing: 1e6 }
+  to = Point { x: 0.0, y: F64(137 * each(1..=20) * each(1, -1)) / 10.0 }
+  (time, offset) = rest(spin(wheel(fine), to))
+  expect time == 116 and is_close(offset, to)
+}
+
+test "a rounding error doesn't decide a tie" {
+  (tenths, sign) = (each(1..=40), each(1.0, -1.0))
+  half = F64(tenths) / 10.0
+  notches = Notches { spacing: 2.0 * half, origin: sign * (350.0 - half) }
+  (_, offset) = rest(spin(wheel(Coasting { notches }), Point { x: 0.0, y: sign * 100.0 }))
+  expect is_close(offset, Point { x: 0.0, y: sign * (350.0 + half) })
+}
+
+test "a coast that reaches its notch just on a deadline ends at that deadline" {
+  (lift, shortest) = each((50, 43), (100, 231), (200, 981))
+  distance = shortest + each(0..40)
+  notches = Notches { spacing: 40.0, origin: F64(lift + distance) }
+  lasts = 200 * distance / lift
+  expect rest(spin(wheel(Coasting { notches, interval: 1ms * lasts }), at(0, lift)))
+    == (100 + lasts, at(0, lift + distance))
+}
+
+test "a distant origin costs no precision" {
+  notches = Notches { spacing: 40.0, origin: each(4e18, -4e18) }
+  expect rest(spin(wheel(Coasting { notches }), at(0, 100))) == (628, at(0, 360))
+}
+
+test "notches that are too fine to count leave a coast as it was, even on its way back to 0" {
+  sign = each(1, -1)
+  var screen = Screen {}
+  reports = screen.play([
+    (0ms, :press(1, origin, [wheel(Coasting { notches: Notches { spacing: 1e-307 } })])),
+    (100ms, :move(1, at(0, 1000 * sign))),
+    (200ms, :lift(1, at(0, 900 * sign))),
+  ]) + screen.run(1h)
+
+  expect rest(reports) == (712, at(0, 650 * sign))
+}
+
 test "a spacing has to be positive and finite, and an origin finite" {
   expect Spacing.of(each(0.0, -1.0, F64.infinity(), F64.nan())) is none
   expect Offset.of(each(F64.infinity(), -F64.infinity(), F64.nan())) is none
