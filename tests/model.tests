@@ -4,8 +4,8 @@
 // record of each press and who won it, never drops an attempt, and finds deadlines by letting time
 // pass.
 import gestures {
-  Arena, Cause, Coasting, Contestant, Decision, Drag, Event, GestureId, Hold, Phase, Pinch, Point,
-  PointerId, PressId, Recogniser, Reply, Tap, Time, Touch, Turn, Velocity,
+  Arena, Cause, Coasting, Contestant, Decision, Drag, Event, GestureId, Hold, Notches, Phase, Pinch,
+  Point, PointerId, PressId, Recogniser, Reply, Tap, Time, Touch, Turn, Velocity,
 }
 import random
 import ./random_input { Actor, Input, Role, act, give, random_session, rounded }
@@ -24,6 +24,7 @@ data Entrant {
   gesture: Size? = none,  // Once it has begun, how many gestures began before it.
   has_left: Bool = false,
   track: Track,
+  offset: Point = Point.zero(),  // A drag's total offset, apart from a coast that's under way.
   glide: Glide? = none,
 }
 
@@ -37,6 +38,35 @@ fn Glide.pass_beat(edit self) {
   slower = @velocity.scale((speed - loss) / speed)
   @position += @velocity.mix(slower, 0.5).scale(loss / @settings.slowing)
   @velocity = slower
+}
+
+// Sets the slowing that ends on the right notch, which it finds by trying all those on the way.
+fn Glide.aim(edit self, notches: Notches, axis: Point, offset: Point) {
+  (from, speed) = (offset.dot(axis), @velocity.dot(axis))
+  natural = speed * speed / (2.0 * @settings.slowing)
+  span = (from - notches.origin).abs() + natural
+  count = (span / notches.spacing + 2.0).to_int() else panic("a session's distances are modest")
+
+  var ahead = List<F64>()
+  for n in -count..=count {
+    distance = (notches.origin + F64(n) * notches.spacing - from) * speed.sign()
+    if distance >= 0.0 { ahead.push(distance) }
+  }
+
+  best = ahead.min_by(distance => ((distance - natural).abs(), -distance))
+    else panic("the notches go past where it would rest")
+  @settings.slowing = speed * speed / (2.0 * best)
+}
+
+// The notches that count for a recogniser, and a step of 1 along their axis.
+fn notches_of(recogniser: Recogniser<Actor>) -> (Notches, Point)? {
+  :drag(drag) = recogniser else return none
+  notches = try drag.coasting?.notches
+  match drag.axis {
+    :horizontal => (notches, Point { x: 1.0, y: 0.0 })
+    :vertical => (notches, Point { x: 0.0, y: 1.0 })
+    :both => none
+  }
 }
 
 // How far the centre of an entrant's fingers went in each beat.
@@ -168,7 +198,9 @@ fn Model.press(
 
 fn Model.catch_glide(edit self, who: Size, press: Size) {
   @presses[press].winner = who
+  lifted = @touches(who)[0].position
   edit entrant = @entrants[who]
+  if entrant.glide is some(glide) { entrant.offset += glide.position - lifted }
   entrant.presses = [press]
   entrant.glide = none
   entrant.deadline = none
@@ -184,11 +216,15 @@ fn Model.try_to_glide(edit self, who: Size) -> Bool {
   if @entrants[who].gesture is none or touches.any(touch => touch.is_down) { return false }
 
   var velocity = @velocity(who), position = Point.zero()
+  notched = notches_of(@entrants[who].recogniser)
+  if notched is some((_, axis)) { velocity = axis.scale(velocity.dot(axis)) }
   speed = velocity.length()
   if speed < settings.least_speed { return false }
   if speed > settings.top_speed { velocity = velocity.scale(settings.top_speed / speed) }
   for touch in touches { position += touch.position.scale(1.0 / F64(touches.size)) }
-  @entrants[who].glide = Glide { settings, lifted_at: @clock, position, velocity }
+  var glide = Glide { settings, lifted_at: @clock, position, velocity }
+  if notched is some((notches, axis)) { glide.aim(notches, axis, @entrants[who].offset) }
+  @entrants[who].glide = glide
   @report_glide(who)
   true
 }
@@ -223,6 +259,7 @@ fn Model.move(edit self, pointer: PointerId, position: Point, stays_down: Bool) 
     share = 1.0 / F64(@touches(who).count(each => each.is_down))
     shift = (position - @presses[press].touch.position).scale(share)
     @entrants[who].track.note_event(@clock, shift)
+    @entrants[who].offset += shift
   }
 
   touch = Touch { ..@presses[press].touch, position, is_down: stays_down }

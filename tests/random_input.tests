@@ -1,7 +1,7 @@
 // Long random sessions, in which the built-in recognisers meet ones that reply at random.
 import gestures {
-  Arena, Axis, Cause, Coasting, Contestant, Custom, Decision, Drag, Event, Hold, Pinch, Point,
-  PressId, Recogniser, Reply, Report, Tap, Time, Timer, Touch, Turn, Velocity,
+  Arena, Axis, Cause, Coasting, Contestant, Custom, Decision, Drag, Event, Hold, Notches, Pinch,
+  Point, PressId, Recogniser, Reply, Report, Tap, Time, Timer, Touch, Turn, Velocity,
 }
 import random { Rng }
 import ./helpers { Script, at, follow_script }
@@ -73,11 +73,17 @@ const delays = [20ms, 40ms, 50ms, 300ms]
 // The odd figures keep speeds off the limits, where a rounding error would decide what happens.
 fn random_coasting(edit rng: Rng) -> Coasting? {
   if rng.below(3) == 0 { return none }
+  notches = Notches {
+    spacing: pick(edit rng, [3.141593, 41.42136]),
+    origin: pick(edit rng, [0.5772157, -271.8282]),
+  }
+
   Coasting {
     least_speed: pick(edit rng, [1.234567, 98.76543]),
     top_speed: pick(edit rng, [77.71717, 1234.567]),
     slowing: pick(edit rng, [543.2109, 8765.432]),
     interval: pick(edit rng, [10ms, 20ms, 90ms]),
+    notches: if rng.below(2) == 0 { notches } else { none },
   }
 }
 
