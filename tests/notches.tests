@@ -1,6 +1,8 @@
 // A flung drag that comes to rest on a notch.
 import gestures { Axis, Coasting, Contestant, Drag, Notches, Offset, Pinch, Point, Report, Spacing }
-import ./helpers { Screen, Script, at, describe, follow_script, is_close, named, origin }
+import random
+import ./helpers { Screen, Script, at, describe, follow_script, is_close, named, origin, stroke }
+import ./random_input { pick }
 
 const rows = Coasting { notches: Notches { spacing: 40.0 } }
 const shifted_rows = Coasting { notches: Notches { spacing: 40.0, origin: 10.0 } }
@@ -167,4 +169,64 @@ test "notches that are too fine to count leave a coast as it was, even on its wa
 test "a spacing has to be positive and finite, and an origin finite" {
   expect Spacing.of(each(0.0, -1.0, F64.infinity(), F64.nan())) is none
   expect Offset.of(each(F64.infinity(), -F64.infinity(), F64.nan())) is none
+}
+
+test "notches do nothing while a finger is down" {
+  var notched = Screen {}, plain = Screen {}
+  expect notched.play(stroke([wheel(shifted_rows, :horizontal)]))
+    == plain.play(stroke([wheel(Coasting {}, :horizontal)]))
+}
+
+// The sizes run from tiny to huge, and the notches from far finer than the coast to far coarser.
+test "a wheel never speeds up or turns back, and rests on one notch whatever the interval" (
+  seed: Int,
+) {
+  var rng = random.new(seed), resting_places = List<Point>()
+  size = pick(edit rng, [1e-9, 1.0, 1e3, 1e100])
+  to = Point { x: (rng.float() - 0.5) * size, y: (rng.float() - 0.5) * size }
+  (axis, along) = pick(edit rng, [(Axis.horizontal, at(1, 0)), (Axis.vertical, at(0, 1))])
+  (onward, across) = (along.scale(to.dot(along).sign()), at(1, 1) - along)
+
+  top_speed = size * (0.1 + 10.0 * rng.float())
+  speed = min(to.dot(onward) * 10.0, top_speed)
+  free_distance = speed * pick(edit rng, [1e-4, 1.0, 1e4]) * (0.1 + rng.float())
+  slowing = speed * speed / 2.0 / free_distance
+  spacing = free_distance * pick(edit rng, [1e-20, 1e-3, 1.0, 5.0, 1e3]) * (0.1 + rng.float())
+  notches = Notches { spacing, origin: (rng.float() - 0.5) * size }
+  longest_ms =
+    (2e3 * (free_distance + spacing) / speed).to_int() else panic("it's about a year at most")
+  longest = 1ms * (longest_ms + 1)
+  error = 1e-11 * (size + free_distance + spacing)
+
+  for interval in [longest, longest / (2 + rng.below(200)), longest * 5] {
+    coasting = Coasting { least_speed: speed / 2.0, top_speed, slowing, interval, notches }
+    var screen = Screen {}
+    var previous = screen.fling(named("wheel", :drag(Drag { slop: 0.0, axis, coasting })), to)[1]
+    expect (previous.velocity - onward.scale(speed)).length() <= 1e-12 * speed
+
+    for report in screen.run(100ms + longest * 10) {
+      expect report.time == previous.time + interval and previous.phase == :moved
+      expect (report.phase == :ended) == (report.velocity == origin)
+      expect 0.0 <= report.velocity.dot(onward) <= previous.velocity.dot(onward)
+      expect report.velocity.dot(across) == 0.0
+        and report.total.offset.dot(across) == to.dot(across)
+
+      // Nor does it jump to the notch, by going farther than its speed could take it.
+      step = (report.total.offset - previous.total.offset).dot(onward)
+      expect 0.0 <= step <= previous.velocity.dot(onward) * interval.float_seconds() + error
+      previous = report
+    }
+
+    expect previous.phase == :ended and screen.arena.is_idle()
+    resting_places.push(previous.total.offset)
+  }
+
+  expect resting_places.all(place => place == resting_places[0])
+  count = (resting_places[0].dot(along) - notches.origin) / spacing
+  expect (count - count.round()).abs() * spacing <= error
+
+  // It's the nearest notch, or else the first that it came to.
+  distance = (resting_places[0] - to).dot(onward)
+  expect (distance - free_distance).abs() <= spacing / 2.0 + error
+    or free_distance < distance < spacing
 }
