@@ -61,6 +61,18 @@ fn Coast.new(
   total: Transform,
   now: Time,
 ) -> Coast {
+  // Where notches don't count, its first speed and the slowing that's set decide where it rests.
+  claim if settings.notches is none or axis == :both {
+    result.slowing == settings.slowing
+      and identical(
+        result.distance_to_rest,
+        result.first_speed / settings.slowing * result.first_speed / 2.0,
+      )
+  }
+
+  // No notch pulls it backwards.
+  claim not (result.distance_to_rest < 0.0)
+
   velocity = settings.part_that_coasts(at_lift, axis)
   speed = speed_of(velocity)
   first_speed = min(speed, settings.top_speed)
@@ -91,12 +103,36 @@ const notch_tolerance = 1e-12
 // How far ahead a coast's notch is, if it sets off `start` past some notch and would have gone
 // `free_distance`. One that it sets off on may be a rounding error behind it.
 fn distance_to_notch(start: F64, free_distance: F64, spacing: Spacing) -> F64 {
+  // The prover only follows rounding errors for numbers in a range.
+  spec is_modest = start.abs() <= 1e6 and 0.0 <= free_distance <= 1e6 and 1e-3 <= spacing <= 1e6
+
+  claim if is_modest { is_on_a_notch(start + result, spacing) and result >= -1e-5 }
+
+  // It's the nearest to where the coast would have rested, or else the first that it comes to.
+  claim if is_modest {
+    free_distance - spacing / 2.0 - 1e-5
+      <= result
+      <= max(free_distance + spacing / 2.0, spacing) + 1e-5
+  }
+
   slack = min((start.abs() + free_distance) * notch_tolerance, spacing / 4.0)
   nearest = ((start + free_distance + slack) / spacing + 0.5).floor()
 
   // The nearest may be behind it, and a coast never turns back.
   first_in_reach = ((start - slack) / spacing).ceil()
-  max(nearest, first_in_reach) * spacing - start
+  count = max(nearest, first_in_reach)
+  distance = count * spacing - start
+
+  proof if is_modest {
+    prove 0.0 <= slack <= 3e-6
+    prove (nearest * spacing - start - free_distance).abs() <= spacing / 2.0 + 5e-6
+    prove -5e-6 <= first_in_reach * spacing - start <= spacing + 5e-6
+    prove nearest * spacing - start >= free_distance - spacing / 2.0 - 1e-5
+    prove distance >= nearest * spacing - start and distance >= first_in_reach * spacing - start
+    prove count == count.floor() and (start + distance - count * spacing).abs() <= 1e-5
+  }
+
+  distance
 }
 
 // The same coast, slowing at whatever rate brings it to rest after this distance.

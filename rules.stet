@@ -339,6 +339,13 @@ spec fn have_distinct_names<Name: Owned + Copy + Equal, State: Owned + Copy>(
   }
 }
 
+// Whether a place that's this far past one notch is on a notch too, to within rounding.
+spec fn is_on_a_notch(past: F64, spacing: Spacing) -> Bool {
+  any count: F64 {
+    count == count.floor() and (past - count * spacing).abs() <= 1e-5
+  }
+}
+
 pub proof fn Coast.never_speeds_up(self, earlier: Time, later: Time) {
   require @started_at <= earlier <= later, @first_speed.is_finite()
   claim 0.0 <= @speed(later) <= @speed(earlier)
