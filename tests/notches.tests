@@ -93,6 +93,13 @@ test "a catch stops a wheel between notches, and it keeps its own" {
   expect is_close(reports[reports.size - 1].position, at(0, 845))
 }
 
+test "an origin of minus the wheel's shift lines its rows up, as README.md says" {
+  (shift, row) = each((15.0, 360.0), (35.0, 400.0), (-1025.0, -680.0))
+  coasting = Coasting { notches: Notches { spacing: 40.0, origin: -shift } }
+  (_, offset) = rest(spin(wheel(coasting), at(0, 100)))
+  expect shift + offset.y == row
+}
+
 test "a reset cancels a wheel between notches" {
   var screen = Screen {}
   _ = screen.fling(wheel(), at(0, 100))
