@@ -47,3 +47,50 @@ These are all as documented, but could hurt a user.
   `max(time, arena.now())`.
 - **Should an absurd position be accepted?** One stray move to 1e17 left a drag's total at 35 and not
   30, and one to 1e160 left a pinch's total NaN, with no warning.
+
+## 2027-01-06, of 9ee2b48
+This looks where the review above didn't: at how taps, holds and pinches meet, and at using the
+package from another project. The code is the same, so that review's two bugs stand. Times are in ms,
+and settings are the defaults.
+
+### What I tried
+- A separate project that adds the package as README.md says. Its example runs and can be released,
+  `stet prove deps` passes, and records work as names.
+- 20,000 random sessions of three fingers, each replayed with one thing changed: the clock's origin
+  (1970, or negative times), the pointers' numbers, a shifted or mirrored screen, a reset of an earlier
+  session, or another surface's fingers mixed in. None of those changed an answer.
+- 6,000 such sessions and both demos, run as JavaScript. They print just what the native build does.
+- 100,000 sessions of two to five clean taps, holds and drags, which often overlap, against five sets
+  of contestants. Every tap went to some gesture, though one that overlaps another finger often joins
+  a pinch. Nine moving fingers went to nobody, all with the map's contestants (see the second question
+  below). Listing the contestants backwards changed 510 sessions (see the first for one way).
+- Known answers: 5,000 zooms of two or more fingers that come and go were right to 2e-12, and a steady
+  speed was right at 10 to 8,000 events a second.
+- Sizes: a million flings and catches of one gesture, and then a million taps, took 2 s in a steady
+  14 MB. 100 taps with 400 contestants each took 0.2 s. Taps that wait behind one long row
+  (`Tap { count: 1_000_000 }`) take cubic time, 3 s for 2,000 and 28 s for 4,000, but I can't see a
+  real user getting there.
+- The instrument demo, with other events than its recording.
+
+### Bugs
+I found no new one.
+
+### For the owner to decide
+These all follow from the documented rules, but could hurt a user. *The usual five* are a tap, a double
+tap, a hold, a drag and a pinch, listed in that order.
+- **Should a tap just before a pinch turn it into two drags?** With the usual five, fingers land at
+  (100, 100) at 200 and (200, 100) at 220, and move to (50, 100) and (250, 100) at 300. That's a pinch
+  to 2x. After a tap at (100, 100) from 0 to 60, it's two drags and no pinch. Listing the pinch before
+  the drag avoids that, but README.md doesn't say to.
+- **Should it leave a finger doing nothing?** With the map's contestants and the same tap, fingers land
+  at those places at 200 and 300. The first becomes a hold at 700, which drops a pin. The second moves
+  100 units at 750, and is never reported. If it lands at 220, both become holds, as NOTES.md says.
+- **Should a palm stop a pan?** With the map's contestants, a finger is panning when a palm lands at
+  100, and the system cancels the palm at 120. The pan is cancelled, and that finger's next 150 units
+  do nothing. It has to lift and land again.
+- **Should a pinch start again while the thumb stays down?** With the usual five, one finger of a pinch
+  lifts at 200, lands again at 400 and spreads by 100. That's a drag, so the picture pans and doesn't
+  zoom. `Pinch { min_pointers: 1 }` doesn't have this trouble.
+- **Should a tap elsewhere break a row of taps?** With a tap and a double tap, 50 ms taps at (0, 0) at
+  0, (200, 0) at 150 and (0, 0) at 300 give a double tap at 350, and then the middle tap at 500. So
+  keys that are typed as 1, 2, 1 arrive as a double 1 and then 2.
