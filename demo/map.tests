@@ -27,3 +27,41 @@ test "the map follows the fingers, coasts and is caught" {
     "6164 ms: view ended: 4x, corner at (209.6, 78.9)",
   ]
 }
+
+type Recording = List<(Time, Event<Action>)>
+
+// What a fresh viewer prints for some events, by the time that it's idle.
+fn printed(recording: Recording) -> List<Text> {
+  var stdout = FakeStdout.new(), viewer = Viewer {}
+  with Console = edit stdout {
+    for (time, event) in recording { viewer.on_pointer(time, event) }
+    viewer.on_frame(1h)
+  }
+
+  stdout.out.utf8_lossy().lines().map(line => "{line}")
+}
+
+fn tap(landed: Time, lifted: Time, position: Point) -> Recording {
+  [(landed, :press(1, position, contestants)), (lifted, :lift(1, position))]
+}
+
+test "a pan before a tap is reported doesn't change what it selects" {
+  (x, reported) = each((50, 300), (300, 360))
+  pan: Recording = [
+    (200ms, :press(1, at(x, 50), contestants)),
+    (300ms, :move(1, at(x + 100, 50))),
+    (500ms, :lift(1, at(x + 100, 50))),
+  ]
+
+  expect printed(tap(0ms, 60ms, at(50, 50)) + pan) == [
+    "300 ms: view began: 1x, corner at (-100, 0)",
+    "{reported} ms: select (50, 50)",
+    "500 ms: view ended: 1x, corner at (-100, 0)",
+  ]
+}
+
+test "a zoom before a tap is reported doesn't change what it selects" {
+  double_tap = tap(100ms, 150ms, at(300, 50)) + tap(250ms, 300ms, at(300, 50))
+  expect printed(tap(0ms, 60ms, at(50, 50)) + double_tap)
+    == ["300 ms: zoom in to 2x", "360 ms: select (50, 50)"]
+}
