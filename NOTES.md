@@ -23,7 +23,9 @@
 10. A coast with notches that's left to run ends on a notch, to within rounding, and on the same one
     whatever the interval.
 
-These hold whatever a custom recogniser replies.
+These hold whatever a custom recogniser replies. And:
+
+11. The map demo selects the place that was tapped, whatever pans or zooms before that's reported.
 
 ## Other rules
 - An event that's stamped before a tick is accepted, unless the arena has already acted on a later

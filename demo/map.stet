@@ -5,10 +5,12 @@ import gestures {
   Arena, Coasting, Contestant, Event, Hold, Pinch, Point, Report, Tap, Time, Transform, no_custom,
 }
 
-type Action = select | zoom_in | drop_pin | pan_zoom
+// A tap isn't reported until a double tap has failed, and by then another gesture may have moved
+// the map. So its name carries the view that it landed on.
+type Action = select(Transform) | zoom_in | drop_pin | pan_zoom
 
+// These are the same for every press. `Viewer.with_tap` adds the tap.
 const contestants: List<Contestant<Action>> = [
-  Contestant { name: :select, recogniser: :tap(Tap {}) },
   Contestant { name: :zoom_in, recogniser: :tap(Tap { count: 2 }) },
   Contestant { name: :drop_pin, recogniser: :hold(Hold {}) },
   Contestant {
@@ -23,7 +25,19 @@ type Viewer { arena: Arena<Action> = Arena.new(), view: Transform = Transform {}
 fn Viewer.on_pointer(edit self, time: Time, event: Event<Action>) {
   // An event can arrive just after a frame has fired a later deadline, and often does while the map
   // coasts. It's better handled late than refused.
-  for report in @arena.feed(max(time, @arena.now()), event, no_custom) { @act(report) }
+  now = max(time, @arena.now())
+
+  // A coast may have moved the map since the last frame, and a tap needs the view as it is now.
+  @on_frame(now)
+  for report in @arena.feed(now, @with_tap(event), no_custom) { @act(report) }
+}
+
+// The view can't change while the tap's finger is down, since a press catches a coast, joins a pan,
+// and makes a pinch with any finger that could be another tap.
+fn Viewer.with_tap(self, event: Event<Action>) -> Event<Action> {
+  :press(pointer, position, others) = event else return event
+  tap: Contestant<Action> = Contestant { name: :select(@view), recogniser: :tap(Tap {}) }
+  :press(pointer, position, [tap] + others)
 }
 
 fn Viewer.on_frame(edit self, time: Time) {
@@ -32,8 +46,10 @@ fn Viewer.on_frame(edit self, time: Time) {
 
 fn Viewer.act(edit self, report: Report<Action>) {
   match report.name {
-    :select => if report.phase == :ended { say(report, "select {@place(report.position)}") }
-    :drop_pin => if report.phase == :began { say(report, "pin {@place(report.position)}") }
+    :select(view) => if report.phase == :ended {
+      say(report, "select {place(view, report.position)}")
+    }
+    :drop_pin => if report.phase == :began { say(report, "pin {place(@view, report.position)}") }
     :zoom_in => if report.phase == :ended {
       @view = @view.then(Transform { scale: 2.0, offset: report.position.scale(-1.0) })
       say(report, "zoom in to {@view.scale}x")
@@ -46,14 +62,14 @@ fn Viewer.act(edit self, report: Report<Action>) {
         report.phase.name
       }
 
-      say(report, "view {doing}: {@view.scale}x, corner at {@place(at(0, 0))}")
+      say(report, "view {doing}: {@view.scale}x, corner at {place(@view, at(0, 0))}")
     }
   }
 }
 
 // What's on the map at a point of the screen.
-fn Viewer.place(self, on_screen: Point) -> Text {
-  on_map = (on_screen - @view.offset).scale(1.0 / @view.scale)
+fn place(view: Transform, on_screen: Point) -> Text {
+  on_map = (on_screen - view.offset).scale(1.0 / view.scale)
   "({on_map.x.round_to(2)}, {on_map.y.round_to(2)})"
 }
 
