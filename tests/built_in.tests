@@ -1,6 +1,6 @@
 // The built-in recognisers, alone and against each other.
 import gestures { Contestant, Custom, Drag, Hold, Pinch, Point, Tap, Time }
-import ./helpers { Screen, Script, at, named, origin, pair }
+import ./helpers { Screen, Script, at, named, origin, pair, describe, the_map }
 
 const hold = named("hold", :hold(Hold {}))
 const drag = named("drag", :drag(Drag {}))
@@ -168,6 +168,48 @@ test "a second finger makes a pinch, which lasts while two are down" {
   expect screen.feed(920ms, :lift(1, at(-20, 0))) == ["920 pinch moved [2, 3]"]
   expect screen.feed(930ms, :lift(2, at(90, 0))) == ["930 pinch ended [2, 3]"]
   expect screen.arena.is_idle()
+}
+
+test "two fingers that spread just after a tap are a pinch, and not two drags" {
+  contestants = [tap, double, hold, drag, pinch]
+  var screen = Screen {}
+  reports = screen.play([
+    (0ms, :press(1, at(100, 100), contestants)),
+    (60ms, :lift(1, at(100, 100))),
+    (200ms, :press(1, at(100, 100), contestants)),
+    (220ms, :press(2, at(200, 100), contestants)),
+    (300ms, :move(1, at(50, 100))),
+    (300ms, :move(2, at(250, 100))),
+    (500ms, :lift(1, at(50, 100))),
+    (500ms, :lift(2, at(250, 100))),
+  ])
+
+  expect describe(reports.filter(report => report.phase != :moved)) == [
+    "220 pinch began [1, 2]",
+    "220 tap began [1]",
+    "220 tap ended [1]",
+    "500 pinch ended [1, 2]",
+  ]
+
+  expect (reports[reports.size - 1].total.scale - 2.0).abs() < 1e-12 and screen.arena.is_idle()
+}
+
+test "two fingers that rest on the map just after a tap are a pinch, and not a hold" {
+  var screen = Screen {}
+  reports = screen.play([
+    (0ms, :press(1, at(100, 100), the_map)),
+    (60ms, :lift(1, at(100, 100))),
+    (200ms, :press(1, at(100, 100), the_map)),
+    (300ms, :press(2, at(200, 100), the_map)),
+    (750ms, :move(2, at(300, 100))),
+    (900ms, :lift(1, at(100, 100))),
+    (900ms, :lift(2, at(300, 100))),
+  ])
+
+  expect describe(reports.filter(report => report.phase != :moved))
+    == ["300 map began [1, 2]", "300 tap began [1]", "300 tap ended [1]", "900 map ended [2]"]
+
+  expect reports[reports.size - 1].total.scale == 2.0 and screen.arena.is_idle()
 }
 
 test "one finger is no pinch, and doesn't hold up a tap" {
