@@ -160,8 +160,11 @@ spec fn Contest.none_hangs(self) -> Bool {
 
 // Whether this attempt would be ahead of a deferred claim, if they were rivals.
 spec fn Attempt.outranks(self, claimant: Attempt<Name, State>) -> Bool {
-  @touches.size > claimant.touches.size
-    or (@touches.size == claimant.touches.size and (@stage == :waiting or @id < claimant.id))
+  ours = @touches.count(touch => touch.is_down)
+  theirs = claimant.touches.count(touch => touch.is_down)
+  ours > theirs
+    or (ours == theirs and @touches.size > claimant.touches.size)
+    or (ours == theirs and @touches.size == claimant.touches.size and (@stage == :waiting or @id < claimant.id))
 }
 
 spec fn is_held_up<Name: Owned + Copy + Equal, State: Owned + Copy>(

@@ -339,8 +339,9 @@ fn Model.may_claim(self, who: Size) -> Bool {
   })
 }
 
-fn Model.rank(self, who: Size) -> (Int, Bool, Int) {
-  (@entrants[who].presses.size, not @entrants[who].is_deferring, -who)
+fn Model.rank(self, who: Size) -> (Int, Int, Bool, Int) {
+  fingers = @down.count((_, press) => @entrants[who].presses.has(press))
+  (fingers, @entrants[who].presses.size, not @entrants[who].is_deferring, -who)
 }
 
 fn Model.win(edit self, who: Size) {

@@ -2,10 +2,10 @@
 // thresholds. It's worked out from the shape of each stroke, with no idea of turns or rivals, so it
 // would show a mistake that the package and the model share.
 import gestures {
-  Arena, Contestant, Custom, Drag, Event, Hold, Pinch, PointerId, Report, Tap, Time,
+  Arena, Contestant, Custom, Drag, Event, Hold, Pinch, Point, PointerId, Report, Tap, Time,
 }
 import random { Rng }
-import ./helpers { Screen, Script, at, follow_script, named }
+import ./helpers { Recording, Screen, Script, at, describe, follow_script, named }
 import ./random_input { pick }
 
 data Timed { time: Time, event: Event<Text, Script> }
@@ -87,6 +87,61 @@ test "no quick tap is lost or counted twice, whatever it competes with" (seed: I
   counted = ended.flat_map(report => report.touches.map(touch => touch.pressed_at))
   expect counted.sorted() == landings and arena.is_idle()
   expect ended.all(report => report.name == ["tap", "double", "triple"][report.touches.size - 1])
+}
+
+test "taps that have lifted make no difference to a later pinch, and are each reported once" (
+  seed: Int,
+) {
+  var rng = random.new(seed), time = 0ms, taps: Recording = [], fingers: Recording = []
+  var contestants: List<Contestant<Text, Script>> = [
+    named("double", :tap(Tap { count: 2 })),
+    named("triple", :tap(Tap { count: 3 })),
+    named("long row", :tap(Tap { count: 5, max_gap: 1s })),
+    named("hold", :hold(Hold {})),
+    named("drag", :drag(Drag {})),
+    named("other pinch", :pinch(Pinch { min_pointers: 1 + rng.below(3) })),
+  ]
+
+  contestants.retain(_ => rng.below(3) > 0)
+  contestants.push(named("tap", :tap(Tap {})))
+  contestants.push(named("pinch", :pinch(Pinch { min_pointers: 1 + rng.below(2) })))
+  rng.shuffle(edit contestants)
+
+  tap_count = 1 + rng.below(4)
+  for _ in 0..tap_count {
+    place = at(pick(edit rng, [0, 0, 100]), 0)
+    taps.append([(time, :press(1, place, contestants)), (time + 60ms, :lift(1, place))])
+    time += pick(edit rng, [60ms, 100ms, 200ms, 400ms])
+  }
+
+  var places: [Point?; 2] = [none, none]
+  for _ in 0..8 {
+    pointer = rng.below(2)
+    if places[pointer] is some(last) {
+      place = last + at(pick(edit rng, [0, 0, 5, 50]), 0)
+      lifts = rng.below(3) == 0
+      fingers.push((time, if lifts { :lift(pointer, place) } else { :move(pointer, place) }))
+      places[pointer] = if lifts { none } else { place }
+    } else {
+      place = at(pick(edit rng, [0, 100]), 0)
+      fingers.push((time, :press(pointer, place, contestants)))
+      places[pointer] = place
+    }
+
+    time += pick(edit rng, [0ms, 20ms, 100ms, 450ms])
+  }
+
+  var plain = Screen {}, tapped = Screen {}
+  reports = tapped.play(taps + fingers) + tapped.run(1h)
+  expect pinches(reports) == pinches(plain.play(fingers) + plain.run(1h))
+
+  ended = reports.filter(report => report.phase == :ended)
+  counted = ended.flat_map(report => report.touches.map(touch => Int(touch.press)))
+  expect counted.filter(press => press < tap_count).sorted() == List.filled_by(tap_count, n => n)
+}
+
+fn pinches(reports: [Report<Text, Script>]) -> List<Text> {
+  describe(reports.filter(report => report.name.contains("pinch")))
 }
 
 test "a flick begins the same gestures whether or not a move comes before its lift" (seed: Int) {
