@@ -26,6 +26,8 @@
 These hold whatever a custom recogniser replies. And:
 
 11. The map demo selects the place that was tapped, whatever pans or zooms before that's reported.
+12. Among the built-in recognisers, taps that have already lifted make no difference to whether or
+    when two later fingers become a pinch.
 
 ## Other rules
 - An event that's stamped before a tick is accepted, unless the arena has already acted on a later
@@ -33,9 +35,7 @@ These hold whatever a custom recogniser replies. And:
 - Lifts and cancels are refused like any other event. The pointer then stays down until the caller
   sends another ending, presses again or resets.
 - A press never changes winners, so a pan only turns into a zoom within one pinch.
-- Two resting fingers needn't be a pinch. Just after a tap, a double tap holds two presses too, so
-  the pinch has to move, and two holds win if it doesn't. A pinch that loses a spare finger before
-  it begins needs a move or a landing.
+- A pinch that loses a spare finger before it begins needs a move or a landing.
 - Any finite position is accepted, however much precision it costs.
 - A move, lift or cancel of a pointer that isn't down reaches no recogniser, as with a hovering
   mouse, or fingers that were down at a reset. It still moves `now()` on, so it has to be in order.

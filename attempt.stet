@@ -82,9 +82,19 @@ fn Attempt.expects_a_turn(self) -> Bool {
 // Deferred claims are in one strict order, so they can't wait for each other in a circle.
 fn Attempt.is_ahead_of(self, claimant: Attempt<Name, State>) -> Bool {
   if @stage == :over or not share_a_press(@touches, claimant.touches) { return false }
+
+  // This saves counting the fingers of a long row, once for each tap that waits behind it.
+  theirs = claimant.fingers_down()
+  if theirs == 0 and @touches.size > claimant.touches.size { return true }
+
+  // Fingers that are down come first, so that taps which have lifted can't hold up a pinch.
+  ours = @fingers_down()
+  if ours != theirs { return ours > theirs }
   if @touches.size != claimant.touches.size { return @touches.size > claimant.touches.size }
   @stage == :waiting or @id < claimant.id
 }
+
+fn Attempt.fingers_down(self) -> Size { @touches.count(touch => touch.is_down) }
 
 fn Attempt.add_touch(edit self, touch: Touch) {
   proved require not @follows(touch.pointer) and not @is_coasting()

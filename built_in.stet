@@ -87,8 +87,8 @@ fn Drag.reply(self, turn: Turn) -> Reply {
 // since a drag never gives up a press that it has won.
 //
 // It begins when it has enough pointers and one of them is more than `slop` from where it landed.
-// Once it has two or more, it needn't wait for that unless a rival holds as many. If it loses a
-// pointer while it waits for such a rival, it asks again when another moves or lands.
+// Once it has two or more, it needn't wait for that unless a rival has as many down. If it loses
+// a pointer while it waits for such a rival, it asks again when another moves or lands.
 //
 // It only coasts with a minimum of 1, since otherwise it ends with a pointer still down.
 pub data Pinch {

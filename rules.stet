@@ -164,7 +164,9 @@ spec fn Attempt.outranks(self, claimant: Attempt<Name, State>) -> Bool {
   theirs = claimant.touches.count(touch => touch.is_down)
   ours > theirs
     or (ours == theirs and @touches.size > claimant.touches.size)
-    or (ours == theirs and @touches.size == claimant.touches.size and (@stage == :waiting or @id < claimant.id))
+    or (ours == theirs
+      and @touches.size == claimant.touches.size
+      and (@stage == :waiting or @id < claimant.id))
 }
 
 spec fn is_held_up<Name: Owned + Copy + Equal, State: Owned + Copy>(

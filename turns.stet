@@ -50,8 +50,8 @@ pub data Turn {
 }
 
 // A rival is another attempt that holds one of the same presses. It's ahead of a deferred claim if
-// it holds more presses, or as many and is still undecided. Of equal deferred claims, the oldest
-// wins.
+// it has more fingers down, and not if it has fewer. With as many down, it's ahead if it holds more
+// presses, or as many and is still undecided. Of equal deferred claims, the oldest wins.
 pub type Decision =
   | wait  // Carry on.
   | withdraw  // Give up. If the gesture has begun, it's cancelled.

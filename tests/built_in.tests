@@ -260,10 +260,9 @@ test "a pinch that loses a finger while it waits for a rival doesn't begin with 
 
 test "a flick begins a pinch that has a finger to spare, and the other finger carries on" {
   var screen = Screen {}
-  contestants = [double, pan_zoom]
 
-  // The double tap holds two presses, so the pinch has to move.
-  _ = screen.tap(0ms, origin, contestants)
+  // The rival has two fingers down as well, so the pinch has to move.
+  contestants = [pair([]), pan_zoom]
   _ = screen.feed(100ms, :press(1, origin, contestants))
   expect screen.feed(110ms, :press(2, at(50, 0), contestants)) == []
   expect screen.feed(130ms, :lift(2, at(300, 0))) == ["130 map began [1, 2]"]

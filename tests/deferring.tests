@@ -1,6 +1,6 @@
 // Claims that wait for their rivals.
-import gestures { Reply }
-import ./helpers { Screen, origin, pair, replying, scripted }
+import gestures { Custom, Reply, Tap }
+import ./helpers { Screen, named, origin, pair, replying, scripted }
 
 test "a deferred claim wins when its last rival withdraws, even after the lift" {
   var screen = Screen {}
@@ -39,6 +39,38 @@ test "a deferred claim on more presses beats older claims and undecided rivals" 
   _ = screen.feed(0ms, :press(1, origin, [scripted("older", [:defer]), pair([:wait, :defer])]))
   expect screen.feed(10ms, :press(2, origin, [scripted("undecided", []), pair([])]))
     == ["10 pair began [1, 2]"]
+}
+
+test "a rival with fewer fingers down isn't ahead, though it holds more presses" {
+  var screen = Screen {}
+  row = named("row", :tap(Tap { count: 3 }))
+  for _ in 0..2 {
+    _ = screen.play([(0ms, :press(1, origin, [row])), (0ms, :lift(1, origin))])
+  }
+
+  contestants = [row, pair([:wait, :defer])]
+  expect screen.feed(10ms, :press(1, origin, contestants)) == []
+  expect screen.feed(20ms, :press(2, origin, contestants)) == ["20 pair began [1, 2]"]
+}
+
+test "a rival with more fingers down is ahead, though it holds fewer presses" {
+  var screen = Screen {}
+  keep_going = Reply { decision: :wait, timer: :start(1s) }
+  script = [keep_going, keep_going, keep_going, keep_going, keep_going, Reply { decision: :defer }]
+  trio = named("trio", :custom(Custom { state: script, max_presses: 3 }))
+  _ = screen.play([
+    (0ms, :press(1, origin, [trio])),
+    (10ms, :lift(1, origin)),
+    (20ms, :press(1, origin, [trio])),
+    (30ms, :lift(1, origin)),
+    (40ms, :press(1, origin, [trio, pair([])])),
+    (50ms, :press(2, origin, [pair([])])),
+  ])
+
+  expect screen.feed(60ms, :move(1, origin)) == []
+
+  // With as many down, the one that holds more presses wins.
+  expect screen.feed(70ms, :lift(2, origin)) == ["70 trio began [1, 1, 1]"]
 }
 
 test "one withdrawal can settle several presses" {
