@@ -121,9 +121,42 @@ test "without notches, the axis doesn't limit a coast's direction" {
   expect rest(spin(wheel(Coasting {}), at(60, 80))) == (612, at(210, 280))
 }
 
-test "a coast whose nearest notch is behind it goes on to the next" {
+test "a nudge whose nearest notch is behind it ends where it lifts" {
+  (spacing, time, y, speed) = each((40.0, 200, 41, 205), (400.0, 180, 9, 50), (40.0, 100, 10, 100))
   sign = each(1, -1)
-  expect rest(spin(wheel(), at(0, 10 * sign))) == (708, at(0, 40 * sign))
+  var screen = Screen {}
+  reports = screen.play([
+    (0ms, :press(1, origin, [wheel(Coasting { notches: Notches { spacing } })])),
+    (1ms * time, :lift(1, at(0, y * sign))),
+  ])
+
+  expect describe(reports) == ["{time} wheel began [1]", "{time} wheel ended [1]"]
+  expect reports.all(report => {
+    report.total.offset == at(0, y * sign)
+      and report.velocity == at(0, speed * sign)
+      and not report.is_coasting
+  })
+
+  expect screen.arena.is_idle() and screen.arena.next_deadline() is none
+}
+
+test "a tie between a notch behind and one ahead coasts on" {
+  var screen = Screen {}
+  reports = screen.play([
+    (0ms, :press(1, origin, [wheel()])),
+    (100ms, :move(1, at(0, 30))),
+    (200ms, :lift(1, at(0, 50))),
+  ]) + screen.run(1h)
+
+  expect rest(reports) == (504, at(0, 80))
+}
+
+test "a gentle lift on a notch sets off, and goes nowhere" {
+  var screen = Screen {}
+  reports = screen.play([(0ms, :press(1, origin, [wheel()])), (200ms, :lift(1, at(0, 40)))])
+    + screen.run(1h)
+  expect describe(reports) == ["200 wheel began [1]", "200 wheel moved [1]", "216 wheel ended [1]"]
+  expect rest(reports) == (216, at(0, 40))
 }
 
 test "a coast that sets off on its nearest notch stays there" {
