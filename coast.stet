@@ -108,12 +108,8 @@ fn distance_to_notch(start: F64, free_distance: F64, spacing: Spacing) -> F64 {
 
   claim if is_modest { is_on_a_notch(start + result, spacing) and result >= -1e-5 }
 
-  // It's the nearest to where the coast would have rested, or else the first that it comes to.
-  claim if is_modest {
-    free_distance - spacing / 2.0 - 1e-5
-      <= result
-      <= max(free_distance + spacing / 2.0, spacing) + 1e-5
-  }
+  // It's the nearest to where the coast would have rested.
+  claim if is_modest { (result - free_distance).abs() <= spacing / 2.0 + 1e-5 }
 
   slack = min((start.abs() + free_distance) * notch_tolerance, spacing / 4.0)
   nearest = ((start + free_distance + slack) / spacing + 0.5).floor()

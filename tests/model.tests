@@ -40,22 +40,24 @@ fn Glide.pass_beat(edit self) {
   @velocity = slower
 }
 
-// Sets the slowing that ends on the right notch, which it finds by trying all those on the way.
-fn Glide.aim(edit self, notches: Notches, axis: Point, offset: Point) {
+// Sets the slowing that ends on the nearest notch, which it finds by trying them all. Returns false
+// if that's behind it.
+fn Glide.aim(edit self, notches: Notches, axis: Point, offset: Point) -> Bool {
   (from, speed) = (offset.dot(axis), @velocity.dot(axis))
   natural = speed * speed / (2.0 * @settings.slowing)
   span = (from - notches.origin).abs() + natural
   count = (span / notches.spacing + 2.0).to_int() else panic("a session's distances are modest")
 
-  var ahead = List<F64>()
+  var distances = List<F64>()
   for n in -count..=count {
-    distance = (notches.origin + F64(n) * notches.spacing - from) * speed.sign()
-    if distance >= 0.0 { ahead.push(distance) }
+    distances.push((notches.origin + F64(n) * notches.spacing - from) * speed.sign())
   }
 
-  best = ahead.min_by(distance => ((distance - natural).abs(), -distance))
+  best = distances.min_by(distance => ((distance - natural).abs(), -distance))
     else panic("the notches go past where it would rest")
+  if best < 0.0 { return false }
   @settings.slowing = speed * speed / (2.0 * best)
+  true
 }
 
 // The notches that count for a recogniser, and a step of 1 along their axis.
@@ -223,7 +225,10 @@ fn Model.try_to_glide(edit self, who: Size) -> Bool {
   if speed > settings.top_speed { velocity = velocity.scale(settings.top_speed / speed) }
   for touch in touches { position += touch.position.scale(1.0 / F64(touches.size)) }
   var glide = Glide { settings, lifted_at: @clock, position, velocity }
-  if notched is some((notches, axis)) { glide.aim(notches, axis, @entrants[who].offset) }
+  if notched is some((notches, axis)) and not glide.aim(notches, axis, @entrants[who].offset) {
+    return false
+  }
+
   @entrants[who].glide = glide
   @report_glide(who)
   true

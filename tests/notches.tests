@@ -7,8 +7,12 @@ import ./random_input { pick }
 const rows = Coasting { notches: Notches { spacing: 40.0 } }
 const shifted_rows = Coasting { notches: Notches { spacing: 40.0, origin: 10.0 } }
 
-fn wheel(coasting: Coasting = rows, axis: Axis = :vertical) -> Contestant<Text, Script> {
-  named("wheel", :drag(Drag { axis, coasting }))
+fn wheel(
+  coasting: Coasting = rows,
+  axis: Axis = :vertical,
+  slop: F64 = 8.0,
+) -> Contestant<Text, Script> {
+  named("wheel", :drag(Drag { slop, axis, coasting }))
 }
 
 // A finger lands on the origin at 0 ms, and lifts at 100 ms.
@@ -236,12 +240,24 @@ test "a wheel never speeds up or turns back, and rests on one notch whatever the
   longest_ms =
     (2e3 * (free_distance + spacing) / speed).to_int() else panic("it's about a year at most")
   longest = 1ms * (longest_ms + 1)
+  settings = Coasting { least_speed: speed / 2.0, top_speed, slowing, notches }
   error = 1e-11 * (size + free_distance + spacing)
 
+  // If the nearest notch is behind it, it all goes as it would for a lift that's too slow.
+  past = (to - along.scale(notches.origin)).dot(onward)
+  nearest = ((past + free_distance) / spacing).round() * spacing - past
+  if nearest < 0.0 {
+    too_slow = Coasting { ..settings, least_speed: 10.0 * size }
+    var nudged = Screen {}, slow = Screen {}
+    expect nudged.fling(wheel(settings, axis, 0.0), to)
+      == slow.fling(wheel(too_slow, axis, 0.0), to)
+    expect nudged.arena.is_idle()
+    return
+  }
+
   for interval in [longest, longest / (2 + rng.below(200)), longest * 5] {
-    coasting = Coasting { least_speed: speed / 2.0, top_speed, slowing, interval, notches }
     var screen = Screen {}
-    var previous = screen.fling(named("wheel", :drag(Drag { slop: 0.0, axis, coasting })), to)[1]
+    var previous = screen.fling(wheel(Coasting { ..settings, interval }, axis, 0.0), to)[1]
     expect (previous.velocity - onward.scale(speed)).length() <= 1e-12 * speed
 
     for report in screen.run(100ms + longest * 10) {
@@ -265,8 +281,7 @@ test "a wheel never speeds up or turns back, and rests on one notch whatever the
   count = (resting_places[0].dot(along) - notches.origin) / spacing
   expect (count - count.round()).abs() * spacing <= error
 
-  // It's the nearest notch, or else the first that it came to.
+  // It's the nearest notch.
   distance = (resting_places[0] - to).dot(onward)
   expect (distance - free_distance).abs() <= spacing / 2.0 + error
-    or free_distance < distance < spacing
 }
