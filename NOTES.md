@@ -1,10 +1,7 @@
 # Notes
 
 ## Open questions about the spec
-- **Where should a coast rest if the nearest notch is behind the place where it lifted?** The ticket
-  says on the nearest, but rule 8 says that it never turns back. So it takes the first notch ahead.
-  With a spacing of 40, a lift at 10 at 100 a second would have rested at 12.5, and goes on to 40,
-  not back to 0. The alternatives are to let it turn back, or to end it between notches.
+None.
 
 ## Rules that must always hold
 1. No press goes to two gestures.
@@ -20,8 +17,8 @@
 8. A coast never speeds up or turns back. Where it comes to rest depends only on its start and its
    speed settings, however the clock is ticked and whatever the interval.
 9. A press that catches a gesture goes to no other.
-10. A coast with notches that's left to run ends on a notch, to within rounding, and on the same one
-    whatever the interval.
+10. A coast with notches that's left to run ends on the notch nearest to where its slowing would have
+    brought it, to within rounding, whatever the interval.
 
 These hold whatever a custom recogniser replies. And:
 
@@ -83,9 +80,10 @@ These hold whatever a custom recogniser replies. And:
   is both, or for a pinch.
 - Only the part of the lift's velocity along the axis has to be finite and not below the least speed,
   is cut down to the top speed, and sets the coast off.
-- It rests on the notch nearest to where its slowing would have brought it, leaving out any that's
-  behind it. Of two equally near, to within rounding, it takes the one farther on. It slows evenly,
-  at whatever rate that takes.
+- It rests on the notch nearest to where its slowing would have brought it. Of two equally near, to
+  within rounding, it takes the one farther on. It slows evenly, at whatever rate that takes.
+- If that notch is behind the place where it lifts, by more than rounding, it doesn't coast. It ends
+  where it is, just as if the lift were too slow.
 - If it lifts on that very notch, to within rounding, it's reported as setting off, goes nowhere, and
   ends at its first deadline.
 - A lift that's too slow, a catch, a reset or the end of the clock's range stops it where it is, on a

@@ -53,14 +53,17 @@ fn Attempt.has_room_for(self, touch: Touch) -> Bool {
 
 fn Attempt.is_coasting(self) -> Bool { @motion.coast is not none }
 
-// Starts a coast if a drag or a pinch has just outlived its last pointer, and says whether it did.
-fn Attempt.set_off(edit self, now: Time) -> Bool {
+// Whether a gesture was flung on this turn, and what came of that.
+type Fling = not_flung | coasts | falls_short
+
+// Starts a coast if a drag or a pinch has just outlived its last pointer, and has somewhere to go.
+fn Attempt.set_off(edit self, now: Time) -> Fling {
   claim identical(self, Attempt { ..old self, motion: @motion })
 
-  settings = @recogniser.coasting() else return false
-  if @is_coasting() or @touches.any(touch => touch.is_down) { return false }
+  settings = @recogniser.coasting() else return :not_flung
+  if @is_coasting() or @touches.any(touch => touch.is_down) { return :not_flung }
   @motion.coast = Coast.new(settings, @recogniser.axis(), @motion.velocity(now), @motion.total, now)
-  true
+  if @is_coasting() { :coasts } else { :falls_short }
 }
 
 fn Attempt.is_catchable_by(self, contestants: [Contestant<Name, State>]) -> Bool {

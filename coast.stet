@@ -1,7 +1,8 @@
 // How a drag or a pinch carries on after a fling.
 //
 // The recogniser decides whether to coast, and for how long, by keeping its timer going. The
-// gesture's motion works out where that takes it.
+// gesture's motion works out where that takes it. If that would be backwards, to a notch, the
+// gesture ends instead.
 
 part of gestures
 
@@ -54,24 +55,26 @@ type Coast {
   distance: F64 = 0.0,  // How far it had got when it was last reported.
 }
 
+// There's none if its notch is behind it, since a coast never turns back.
 fn Coast.new(
   settings: Coasting,
   axis: Axis,
   at_lift: Velocity,
   total: Transform,
   now: Time,
-) -> Coast {
+) -> Coast? {
   // Where notches don't count, its first speed and the slowing that's set decide where it rests.
   claim if settings.notches is none or axis == :both {
-    result.slowing == settings.slowing
+    result is some(coast)
+      and coast.slowing == settings.slowing
       and identical(
-        result.distance_to_rest,
-        result.first_speed / settings.slowing * result.first_speed / 2.0,
+        coast.distance_to_rest,
+        coast.first_speed / settings.slowing * coast.first_speed / 2.0,
       )
   }
 
   // No notch pulls it backwards.
-  claim not (result.distance_to_rest < 0.0)
+  claim if result is some(coast) { not (coast.distance_to_rest < 0.0) }
 
   velocity = settings.part_that_coasts(at_lift, axis)
   speed = speed_of(velocity)
@@ -91,7 +94,7 @@ fn Coast.new(
   // Measuring from a notch near 0 keeps a distant origin from costing precision.
   notch = notches.origin % notches.spacing
   start = axis.part_of(total.offset.map(each => each - notch)).dot(free.direction)
-  distance = distance_to_notch(start, free.distance_to_rest, notches.spacing)
+  distance = try distance_to_notch(start, free.distance_to_rest, notches.spacing)
 
   // If a float can't count the notches on the way, any place is within rounding of one.
   if distance.is_finite() { free.resting_after(max(0.0, distance)) } else { free }
@@ -101,34 +104,34 @@ fn Coast.new(
 const notch_tolerance = 1e-12
 
 // How far ahead a coast's notch is, if it sets off `start` past some notch and would have gone
-// `free_distance`. One that it sets off on may be a rounding error behind it.
-fn distance_to_notch(start: F64, free_distance: F64, spacing: Spacing) -> F64 {
+// `free_distance`. It has none if the nearest is behind it by more than a rounding error.
+fn distance_to_notch(start: F64, free_distance: F64, spacing: Spacing) -> F64? {
   // The prover only follows rounding errors for numbers in a range.
   spec is_modest = start.abs() <= 1e6 and 0.0 <= free_distance <= 1e6 and 1e-3 <= spacing <= 1e6
 
-  claim if is_modest { is_on_a_notch(start + result, spacing) and result >= -1e-5 }
+  claim if is_modest and result is some(ahead) {
+    ahead >= -1e-5 and is_nearest_notch(ahead, start, free_distance, spacing)
+  }
 
-  // It's the nearest to where the coast would have rested.
-  claim if is_modest { (result - free_distance).abs() <= spacing / 2.0 + 1e-5 }
+  claim if is_modest and result is none {
+    any behind: F64 {
+      behind < 0.0 and is_nearest_notch(behind, start, free_distance, spacing)
+    }
+  }
 
-  slack = min((start.abs() + free_distance) * notch_tolerance, spacing / 4.0)
-  nearest = ((start + free_distance + slack) / spacing + 0.5).floor()
-
-  // The nearest may be behind it, and a coast never turns back.
-  first_in_reach = ((start - slack) / spacing).ceil()
-  count = max(nearest, first_in_reach)
+  rounding = (start.abs() + free_distance) * notch_tolerance
+  slack = min(rounding, spacing / 4.0)
+  count = ((start + free_distance + slack) / spacing + 0.5).floor()
   distance = count * spacing - start
 
   proof if is_modest {
     prove 0.0 <= slack <= 3e-6
-    prove (nearest * spacing - start - free_distance).abs() <= spacing / 2.0 + 5e-6
-    prove -5e-6 <= first_in_reach * spacing - start <= spacing + 5e-6
-    prove nearest * spacing - start >= free_distance - spacing / 2.0 - 1e-5
-    prove distance >= nearest * spacing - start and distance >= first_in_reach * spacing - start
+    prove (distance - free_distance).abs() <= spacing / 2.0 + 5e-6
     prove count == count.floor() and (start + distance - count * spacing).abs() <= 1e-5
+    prove is_nearest_notch(distance, start, free_distance, spacing)
   }
 
-  distance
+  if distance.is_finite() and distance < -rounding { none } else { distance }
 }
 
 // The same coast, slowing at whatever rate brings it to rest after this distance.

@@ -472,8 +472,12 @@ fn Contest.apply(edit self, at: Size, reply: Reply) {
   if @attempts[at].stage != :running { return }
 
   // A flick can begin a gesture and set it coasting on one turn, and each has its own report.
-  sets_off = @attempts[at].set_off(@now)
-  if had_begun or sets_off { @reports.push(@attempts[at].report(:moved, @now)) }
+  fling = @attempts[at].set_off(@now)
+  if fling == :falls_short {
+    @stop(at, :ended)
+  } else if had_begun or fling == :coasts {
+    @reports.push(@attempts[at].report(:moved, @now))
+  }
 }
 
 fn Contest.release(edit self, at: Size, press: PressId) {

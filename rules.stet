@@ -351,6 +351,13 @@ spec fn is_on_a_notch(past: F64, spacing: Spacing) -> Bool {
   }
 }
 
+// Whether a place that's `distance` on from `start` is the notch nearest to the one that's
+// `free_distance` on, to within rounding.
+spec fn is_nearest_notch(distance: F64, start: F64, free_distance: F64, spacing: Spacing) -> Bool {
+  is_on_a_notch(start + distance, spacing)
+    and (distance - free_distance).abs() <= spacing / 2.0 + 1e-5
+}
+
 pub proof fn Coast.never_speeds_up(self, earlier: Time, later: Time) {
   require @started_at <= earlier <= later, @first_speed.is_finite()
   claim 0.0 <= @speed(later) <= @speed(earlier)
