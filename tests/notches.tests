@@ -176,6 +176,37 @@ test "a rounding error doesn't carry a coast off the notch that it set off on" {
   expect time == 116 and is_close(offset, to)
 }
 
+// The last report of a stroke that goes back, and then lifts gently at about where it landed.
+fn after_returning(notches: Notches, y: F64) -> Report<Text, Script> {
+  var screen = Screen {}
+  reports = screen.play([
+    (0ms, :press(1, origin, [wheel(Coasting { notches })])),
+    (100ms, :move(1, at(0, -30))),
+    (400ms, :move(1, at(0, -6))),
+    (500ms, :lift(1, Point { x: 0.0, y })),
+  ]) + screen.run(1h)
+
+  reports[reports.size - 1]
+}
+
+test "a lift on a notch stays there, on any row of a long wheel" {
+  (time, offset) = rest([after_returning(Notches { spacing: 33.3, origin: -10656.0 }, 0.0)])
+  expect time == 516 and is_close(offset, origin)
+
+  spacing = each(33.3, 44.4, 100.0 / 3.0)
+  for row in 0..=3000 {
+    last = after_returning(Notches { spacing, origin: -F64(row) * spacing }, 0.0)
+    expect rest([last]).0 == 516 and is_close(last.total.offset, origin)
+  }
+}
+
+test "a lift that's past its notch by more than rounding doesn't coast, on a long wheel" {
+  notches = Notches { spacing: 33.3, origin: each(0.0, -10656.0, -999_000.0, 999_000.0) }
+  last = after_returning(notches, 0.001)
+  expect describe([last]) == ["500 wheel ended [1]"] and not last.is_coasting
+  expect is_close(last.total.offset, Point { x: 0.0, y: 0.001 })
+}
+
 test "a rounding error doesn't decide a tie" {
   (tenths, sign) = (each(1..=40), each(1.0, -1.0))
   half = F64(tenths) / 10.0
