@@ -316,3 +316,43 @@ test "a wheel never speeds up or turns back, and rests on one notch whatever the
   distance = (resting_places[0] - to).dot(onward)
   expect (distance - free_distance).abs() <= spacing / 2.0 + error
 }
+
+// The notches are put where a rounding error could decide something: under the lift, either side of
+// where it would rest, or where it gets to just on a deadline. Some are then moved a hair from
+// there.
+test "origins that are a whole number of spacings apart give the same reports" (seed: Int) {
+  var rng = random.new(seed)
+  spacing = pick(edit rng, [33.3, 44.4, 100.0 / 3.0, 411.4, 0.7, 1.0 + 99.0 * rng.float()])
+  (sign, lift) = (pick(edit rng, [1.0, -1.0]), 8.5 + rng.float() * pick(edit rng, [10.0, 300.0]))
+  speed = 10.0 * lift
+  free_distance = speed * speed / 4000.0
+  deadlines = max(1.0, (speed / 2000.0 / 0.016).round())
+  ahead = pick(edit rng, [
+    0.0,
+    free_distance + spacing / 2.0,
+    speed * deadlines * 0.016 / 2.0,
+    spacing * rng.float(),
+  ])
+  hair = pick(edit rng, [0.0, 0.0, 1e-9, 1e-7, 1e-3]) * pick(edit rng, [1.0, -1.0])
+  near = sign * (lift + ahead + hair)
+  to = Point { x: 0.0, y: sign * lift }
+  expected = spin(wheel(Coasting { notches: Notches { spacing, origin: near } }), to)
+
+  // A caller may multiply to find its row, or add the rows up.
+  var origins = List<F64>(), sum = near
+  for _ in 0..rng.below(2000) { sum -= spacing }
+  origins.push(sum)
+  for reach in [1e2, 1e4, 1e5, 9.9e5] {
+    origins.push(near + ((2.0 * rng.float() - 1.0) * reach / spacing).round() * spacing)
+  }
+
+  for far in origins {
+    reports = spin(wheel(Coasting { notches: Notches { spacing, origin: far } }), to)
+    expect describe(reports) == describe(expected)
+    for n, report in reports {
+      expect report.is_coasting == expected[n].is_coasting
+      expect (report.total.offset - expected[n].total.offset).length() < 1e-7
+      expect (report.velocity - expected[n].velocity).length() < 1e-5
+    }
+  }
+}
