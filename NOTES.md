@@ -86,6 +86,8 @@ These hold whatever a custom recogniser replies. And:
   where it is, just as if the lift were too slow.
 - If it lifts on that very notch, to within rounding, it's reported as setting off, goes nowhere, and
   ends at its first deadline.
+- Origins that are a whole number of spacings apart, to within rounding, give the same reports, to
+  within rounding, also at a tie. That need only hold for origins within a million units of 0.
 - A lift that's too slow, a catch, a reset or the end of the clock's range stops it where it is, on a
   notch or not.
 

@@ -52,7 +52,8 @@ type Coast {
   first_speed: F64,
   slowing: Rate,
   distance_to_rest: F64,
-  distance: F64 = 0.0,  // How far it had got when it was last reported.
+  cut_off: F64? = none,  // It's at rest once more than this many microseconds have passed.
+  distance: F64 = 0.0,   // How far it had got when it was last reported.
 }
 
 // There's none if its notch is behind it, since a coast never turns back.
@@ -67,6 +68,7 @@ fn Coast.new(
   claim if settings.notches is none or axis == :both {
     result is some(coast)
       and coast.slowing == settings.slowing
+      and coast.cut_off is none
       and identical(
         coast.distance_to_rest,
         coast.first_speed / settings.slowing * coast.first_speed / 2.0,
@@ -94,20 +96,40 @@ fn Coast.new(
   // Measuring from a notch near 0 keeps a distant origin from costing precision.
   notch = notches.origin % notches.spacing
   start = axis.part_of(total.offset.map(each => each - notch)).dot(free.direction)
-  distance = try distance_to_notch(start, free.distance_to_rest, notches.spacing)
+  rounding = notches.rounding_error(start, free.distance_to_rest, first_speed)
+  distance = try distance_to_notch(start, free.distance_to_rest, notches.spacing, rounding)
 
   // If a float can't count the notches on the way, any place is within rounding of one.
-  if distance.is_finite() { free.resting_after(max(0.0, distance)) } else { free }
+  if distance.is_finite() { free.resting_after(max(0.0, distance), rounding) } else { free }
 }
 
 // A difference below this, relative to a coast's distances, is taken for rounding error.
 const notch_tolerance = 1e-12
 
+// Origins up to this far from 0 are interchangeable, if they give the same notches.
+const farthest_origin = 1e6
+
+// How far rounding may have put a notch from where it was meant to be, as a coast sees it.
+fn Notches.rounding_error(self, start: F64, free_distance: F64, speed: F64) -> F64 {
+  claim if start.abs() <= 1e6 and 0.0 <= free_distance <= 1e6 and speed > 0.0 {
+    0.0 <= result <= 4e-6
+  }
+
+  // Each origin is allowed the error of the farthest, so that which one is used decides nothing.
+  // That would swamp a wheel in tiny units, so it gets less, unless its own origin needs more.
+  scale = min(@spacing, speed)
+  reach = min(max(@origin.abs(), scale * farthest_origin), farthest_origin)
+  (start.abs() + free_distance + reach) * notch_tolerance
+}
+
 // How far ahead a coast's notch is, if it sets off `start` past some notch and would have gone
-// `free_distance`. It has none if the nearest is behind it by more than a rounding error.
-fn distance_to_notch(start: F64, free_distance: F64, spacing: Spacing) -> F64? {
+// `free_distance`. It has none if the nearest is behind it by more than `rounding`.
+fn distance_to_notch(start: F64, free_distance: F64, spacing: Spacing, rounding: F64) -> F64? {
   // The prover only follows rounding errors for numbers in a range.
-  spec is_modest = start.abs() <= 1e6 and 0.0 <= free_distance <= 1e6 and 1e-3 <= spacing <= 1e6
+  spec is_modest = start.abs() <= 1e6
+    and 0.0 <= free_distance <= 1e6
+    and 1e-3 <= spacing <= 1e6
+    and 0.0 <= rounding <= 4e-6
 
   claim if is_modest and result is some(ahead) {
     ahead >= -1e-5 and is_nearest_notch(ahead, start, free_distance, spacing)
@@ -119,14 +141,13 @@ fn distance_to_notch(start: F64, free_distance: F64, spacing: Spacing) -> F64? {
     }
   }
 
-  rounding = (start.abs() + free_distance) * notch_tolerance
   slack = min(rounding, spacing / 4.0)
   count = ((start + free_distance + slack) / spacing + 0.5).floor()
   distance = count * spacing - start
 
   proof if is_modest {
-    prove 0.0 <= slack <= 3e-6
-    prove (distance - free_distance).abs() <= spacing / 2.0 + 5e-6
+    prove 0.0 <= slack <= 4e-6
+    prove (distance - free_distance).abs() <= spacing / 2.0 + 6e-6
     prove count == count.floor() and (start + distance - count * spacing).abs() <= 1e-5
     prove is_nearest_notch(distance, start, free_distance, spacing)
   }
@@ -135,17 +156,22 @@ fn distance_to_notch(start: F64, free_distance: F64, spacing: Spacing) -> F64? {
 }
 
 // The same coast, slowing at whatever rate brings it to rest after this distance.
-fn Coast.resting_after(self, distance: F64) -> Coast {
-  // Rounding up leaves no trace of speed at the time of rest, which would cost it another interval.
-  rate = @first_speed / distance * @first_speed / 2.0 * (1.0 + 4.0 * F64.epsilon())
+fn Coast.resting_after(self, distance: F64, rounding: F64) -> Coast {
+  rate = @first_speed / distance * @first_speed / 2.0
 
   // The rate needn't fit in a float. It's infinite for a coast that sets off on its own notch.
   slowing = rate.clamp(F64.smallest_normal(), F64.max_value())
-  Coast { ..self, slowing, distance_to_rest: distance }
+
+  // It stops as soon as it would have for a notch that's a rounding error nearer, since a trace of
+  // speed at a deadline would cost it another interval.
+  cut_off = max(0.0, distance - rounding) / @first_speed * 2.0 * micros_per_second
+  Coast { ..self, slowing, distance_to_rest: distance, cut_off }
 }
 
 fn Coast.speed(self, now: Time) -> F64 {
-  max(0.0, @first_speed - @slowing * micros_between(@started_at, now) / micros_per_second)
+  elapsed = micros_between(@started_at, now)
+  if @cut_off is some(cut_off) and elapsed > cut_off { return 0.0 }
+  max(0.0, @first_speed - @slowing * elapsed / micros_per_second)
 }
 
 fn Coast.velocity(self, now: Time) -> Velocity {

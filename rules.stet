@@ -361,6 +361,12 @@ spec fn is_nearest_notch(distance: F64, start: F64, free_distance: F64, spacing:
 pub proof fn Coast.never_speeds_up(self, earlier: Time, later: Time) {
   require @started_at <= earlier <= later, @first_speed.is_finite()
   claim 0.0 <= @speed(later) <= @speed(earlier)
+
+  spec sooner = micros_between(@started_at, earlier)
+  spec longer = micros_between(@started_at, later)
+  prove 0.0 <= sooner <= longer
+  prove 0.0 <= @slowing * sooner <= @slowing * longer
+  prove 0.0 <= @slowing * sooner / micros_per_second <= @slowing * longer / micros_per_second
 }
 
 // The margin is for rounding errors, which the prover only follows for numbers in a range.
