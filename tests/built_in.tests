@@ -280,3 +280,32 @@ test "a pinch that a flick began ends once too few fingers are down" {
   expect screen.feed(10ms, :lift(3, at(90, 0))) == ["10 pinch began [1, 2, 3]"]
   expect screen.feed(20ms, :lift(2, origin)) == ["20 pinch ended [1, 2, 3]"]
 }
+
+test "a cancelled palm cancels the pan that it joined" {
+  var screen = Screen {}
+  _ = screen.feed(0ms, :press(1, origin, the_map))
+  expect screen.feed(50ms, :move(1, at(50, 0))) == ["50 map began [1]"]
+  expect screen.feed(100ms, :press(2, at(0, 300), the_map)) == ["100 map moved [1, 2]"]
+  expect screen.feed(120ms, :cancel(2)) == ["120 map cancelled [1, 2]"]
+  expect screen.feed(200ms, :move(1, at(200, 0))) == [] and screen.arena.is_idle()
+}
+
+test "a finger that's left over from a two-finger pinch joins no new one" {
+  var screen = Screen {}
+  for pointer in [1, 2] {
+    _ = screen.feed(0ms, :press(pointer, at(90 * pointer, 0), [pinch, drag]))
+  }
+
+  expect screen.feed(200ms, :lift(2, at(180, 0))) == ["200 pinch ended [1, 2]"]
+  expect screen.feed(400ms, :press(2, at(180, 0), [pinch, drag])) == []
+  expect screen.feed(500ms, :move(2, at(280, 0))) == ["500 drag began [2]"]
+}
+
+test "a tap elsewhere doesn't break a row of taps" {
+  var screen = Screen {}
+  expect screen.tap(0ms, origin, [tap, double]) == []
+  expect screen.tap(150ms, at(200, 0), [tap, double]) == []
+  expect screen.tap(300ms, origin, [tap, double])
+    == ["350 double began [1, 1]", "350 double ended [1, 1]"]
+  expect screen.advance(1s) == ["500 tap began [1]", "500 tap ended [1]"]
+}
