@@ -1,14 +1,9 @@
 // The built-in recognisers, alone and against each other.
-import gestures { Contestant, Custom, Drag, Hold, Pinch, Point, Tap, Time }
-import ./helpers { Screen, Script, at, named, origin, pair, describe, the_map }
-
-const hold = named("hold", :hold(Hold {}))
-const drag = named("drag", :drag(Drag {}))
-const tap = named("tap", :tap(Tap {}))
-const double = named("double", :tap(Tap { count: 2 }))
-const triple = named("triple", :tap(Tap { count: 3 }))
-const pinch = named("pinch", :pinch(Pinch {}))
-const pan_zoom = named("map", :pinch(Pinch { min_pointers: 1 }))
+import gestures { Contestant, Custom, Drag, Hold, Point, Time }
+import ./helpers {
+  Screen, Script, at, describe, double, drag, hold, named, origin, pair, pan_zoom, pinch, tap,
+  the_map, triple,
+}
 
 // Presses pointer 1, and lifts it 50 ms later.
 fn Screen.tap(

@@ -1,7 +1,8 @@
 // A press that stops a coast.
 import gestures { Drag, Point, PressId, Tap, Transform }
 import ./helpers {
-  Screen, at, coasting_drag, describe, is_close, named, origin, scripted, stroke, the_map,
+  Screen, at, coasting_drag, coasting_pan_zoom, describe, is_close, named, origin, scripted, stroke,
+  the_map,
 }
 
 test "a finger stops the map, follows on with no slop, and selects nothing" {
@@ -44,7 +45,7 @@ test "a catch comes before a contestant that would claim at once, whatever is li
 
 test "a caught gesture coasts again, by its own settings, even from within the slop" {
   var screen = Screen {}
-  _ = screen.play(stroke([each(coasting_drag("map"), the_map[3])]))
+  _ = screen.play(stroke([each(coasting_drag("map"), coasting_pan_zoom)]))
   _ = screen.feed(200ms, :lift(1, at(200, 0)))
   _ = screen.feed(300ms, :press(2, origin, [named("map", :drag(Drag { slop: 99.0 }))]))
   lifted = screen.play([(305ms, :lift(2, at(0, 5)))])

@@ -2,8 +2,8 @@
 import gestures { Coasting, Drag, Event, Pinch, Point, Rate, Report, Tap, Time, Transform }
 import random
 import ./helpers {
-  Screen, Script, at, coasting_drag, describe, follow_script, is_close, named, origin, pair, stroke,
-  the_map,
+  Screen, Script, at, coasting_drag, coasting_pan_zoom, describe, follow_script, is_close, named,
+  origin, pair, stroke, the_map,
 }
 import ./random_input { pick }
 
@@ -80,7 +80,7 @@ test "only a finite speed coasts, however great" {
 
 test "a quick tap within the slop doesn't coast" {
   var screen = Screen {}
-  contestant = each(coasting_drag("drag"), the_map[3])
+  contestant = each(coasting_drag("drag"), coasting_pan_zoom)
   expect screen.play([(0ms, :press(1, origin, [contestant])), (1ms, :lift(1, at(8, 0)))]) == []
   expect screen.arena.is_idle()
 }

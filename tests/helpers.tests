@@ -35,12 +35,17 @@ pub fn at(x: Int, y: Int) -> Point { Point { x: F64(x), y: F64(y) } }
 
 pub fn is_close(a: Point, b: Point) -> Bool { (a - b).length() < 1e-9 }
 
-pub const the_map: List<Contestant<Text, Script>> = [
-  named("tap", :tap(Tap {})),
-  named("double", :tap(Tap { count: 2 })),
-  named("hold", :hold(Hold {})),
-  named("map", :pinch(Pinch { min_pointers: 1, coasting: Coasting {} })),
-]
+// The usual contestants.
+pub const tap = named("tap", :tap(Tap {}))
+pub const double = named("double", :tap(Tap { count: 2 }))
+pub const triple = named("triple", :tap(Tap { count: 3 }))
+pub const hold = named("hold", :hold(Hold {}))
+pub const drag = named("drag", :drag(Drag {}))
+pub const pinch = named("pinch", :pinch(Pinch {}))
+pub const pan_zoom = named("map", :pinch(Pinch { min_pointers: 1 }))
+pub const coasting_pan_zoom = named("map", :pinch(Pinch { min_pointers: 1, coasting: Coasting {} }))
+
+pub const the_map: List<Contestant<Text, Script>> = [tap, double, hold, coasting_pan_zoom]
 
 pub fn coasting_drag(name: Str, coasting: Coasting = Coasting {}) -> Contestant<Text, Script> {
   named(name, :drag(Drag { coasting }))

@@ -1,22 +1,19 @@
 // What someone at the screen would expect of the built-in recognisers, with their default
 // thresholds. It's worked out from the shape of each stroke, with no idea of turns or rivals, so it
 // would show a mistake that the package and the model share.
-import gestures {
-  Arena, Contestant, Custom, Drag, Event, Hold, Pinch, Point, PointerId, Report, Tap, Time,
-}
+import gestures { Arena, Contestant, Custom, Event, Pinch, Point, PointerId, Report, Tap, Time }
 import random { Rng }
-import ./helpers { Recording, Screen, Script, at, describe, follow_script, named }
+import ./helpers {
+  Recording, Screen, Script, at, describe, double, drag, follow_script, hold, named, pan_zoom, tap,
+  triple,
+}
 import ./random_input { pick }
 
 data Timed { time: Time, event: Event<Text, Script> }
 
 // Adds a stroke's events, and returns the beginning and the ending that it should get.
 fn add_stroke(edit rng: Rng, edit events: List<Timed>, pointer: PointerId) -> List<Text> {
-  var contestants: List<Contestant<Text, Script>> = [
-    named("tap", :tap(Tap {})),
-    named("hold", :hold(Hold {})),
-    named("drag", :drag(Drag {})),
-  ]
+  var contestants: List<Contestant<Text, Script>> = [tap, hold, drag]
 
   rng.shuffle(edit contestants)
   landed = 1ms * rng.below(600)
@@ -58,20 +55,14 @@ test "every stroke is a tap, a hold or a drag, whatever the other fingers do" (s
 
 test "no quick tap is lost or counted twice, whatever it competes with" (seed: Int) {
   var rng = random.new(seed)
-  var rivals: List<Contestant<Text, Script>> = [
-    named("double", :tap(Tap { count: 2 })),
-    named("triple", :tap(Tap { count: 3 })),
-    named("hold", :hold(Hold {})),
-    named("drag", :drag(Drag {})),
-    named("map", :pinch(Pinch { min_pointers: 1 })),
-  ]
+  var rivals: List<Contestant<Text, Script>> = [double, triple, hold, drag, pan_zoom]
 
   var arena = Arena<Text, Script>.new(), reports = List<Report<Text, Script>>()
   var time = 0ms, landings = List<Time>()
   for _ in 0..20 {
     rng.shuffle(edit rivals)
     var contestants = copy rivals[..rng.below(rivals.size + 1)]
-    contestants.insert(rng.below(contestants.size + 1), named("tap", :tap(Tap {})))
+    contestants.insert(rng.below(contestants.size + 1), tap)
 
     place = at(pick(edit rng, [0, 0, 40, 41]), 0)
     time += pick(edit rng, [1ms, 100ms, 299ms, 300ms])
@@ -94,16 +85,16 @@ test "taps that have lifted make no difference to a later pinch, and are each re
 ) {
   var rng = random.new(seed), time = 0ms, taps: Recording = [], fingers: Recording = []
   var contestants: List<Contestant<Text, Script>> = [
-    named("double", :tap(Tap { count: 2 })),
-    named("triple", :tap(Tap { count: 3 })),
+    double,
+    triple,
     named("long row", :tap(Tap { count: 5, max_gap: 1s })),
-    named("hold", :hold(Hold {})),
-    named("drag", :drag(Drag {})),
+    hold,
+    drag,
     named("other pinch", :pinch(Pinch { min_pointers: 1 + rng.below(3) })),
   ]
 
   contestants.retain(_ => rng.below(3) > 0)
-  contestants.push(named("tap", :tap(Tap {})))
+  contestants.push(tap)
   contestants.push(named("pinch", :pinch(Pinch { min_pointers: 1 + rng.below(2) })))
   rng.shuffle(edit contestants)
 
@@ -147,10 +138,10 @@ fn pinches(reports: [Report<Text, Script>]) -> List<Text> {
 test "a flick begins the same gestures whether or not a move comes before its lift" (seed: Int) {
   var rng = random.new(seed)
   var contestants: List<Contestant<Text, Script>> = [
-    named("tap", :tap(Tap {})),
-    named("double", :tap(Tap { count: 2 })),
-    named("hold", :hold(Hold {})),
-    named("drag", :drag(Drag {})),
+    tap,
+    double,
+    hold,
+    drag,
     named("pinch", :pinch(Pinch { min_pointers: 1 + rng.below(3) })),
     named("undecided", :custom(Custom { state: [], max_presses: 1 + rng.below(4) })),
   ]

@@ -1,9 +1,8 @@
 // The velocity that reports and turns carry.
-import gestures { Arena, Drag, Pinch, Reply, Time, Turn, Velocity }
-import ./helpers { Screen, Script, at, describe, named, origin, pair, scripted, stroke }
-
-const drag = named("drag", :drag(Drag {}))
-const pan_zoom = named("map", :pinch(Pinch { min_pointers: 1 }))
+import gestures { Arena, Reply, Time, Turn, Velocity }
+import ./helpers {
+  Screen, Script, at, describe, drag, named, origin, pair, pan_zoom, scripted, stroke,
+}
 
 test "a steady stroke has a steady velocity, which fades once the finger rests" {
   (time, velocity) =
