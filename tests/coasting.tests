@@ -2,8 +2,8 @@
 import gestures { Coasting, Drag, Event, Pinch, Point, Rate, Report, Tap, Time, Transform }
 import random
 import ./helpers {
-  Screen, Script, at, coasting_drag, coasting_pan_zoom, describe, follow_script, is_close, named,
-  origin, pair, stroke, the_map,
+  Screen, Script, at, coasting_drag, coasting_pan_zoom, describe, is_close, named, origin, pair,
+  stroke, the_map,
 }
 import ./random_input { pick }
 
@@ -14,7 +14,7 @@ fn Screen.flick(
   to: Point,
   coasting: Coasting = Coasting {},
 ) -> List<Report<Text, Script>> {
-  @play([(0ms, :press(1, origin, [coasting_drag("drag", coasting)])), (time, :lift(1, to))])
+  @feed_reports([(0ms, :press(1, origin, [coasting_drag("drag", coasting)])), (time, :lift(1, to))])
 }
 
 test "a flung map slows evenly to rest" {
@@ -22,7 +22,7 @@ test "a flung map slows evenly to rest" {
   lifted = screen.fling_the_map()
   expect lifted.phase == :moved and lifted.is_coasting and lifted.velocity == at(1000, 0)
 
-  reports = screen.run(1s)
+  reports = screen.advance_reports(1s)
   expect describe(reports)
     == List.filled_by(31, n => "{216 + 16 * n} map moved [1]") + ["712 map ended [1]"]
   expect reports.all(report => report.is_coasting and report.touches == lifted.touches)
@@ -36,8 +36,8 @@ test "a flung map slows evenly to rest" {
 test "a coast is the same however the clock is ticked" {
   var once = Screen {}, often = Screen {}, reports = List<Report<Text, Script>>()
   expect once.fling_the_map() == often.fling_the_map()
-  for ms in 200..=1000 { reports.append(often.run(1ms * ms)) }
-  expect reports == once.run(1s)
+  for ms in 200..=1000 { reports.append(often.advance_reports(1ms * ms)) }
+  expect reports == once.advance_reports(1s)
 }
 
 test "a flick begins, and then coasts at no more than the top speed" {
@@ -47,14 +47,14 @@ test "a flick begins, and then coasts at no more than the top speed" {
   expect reports.map(report => (report.velocity, report.is_coasting, report.change.offset))
     == [(at(6000, 8000), false, at(300, 400)), (at(2400, 3200), true, origin)]
 
-  last = screen.run(1h).last() else panic("it coasts")
+  last = screen.advance_reports(1h).last() else panic("it coasts")
   expect describe([last]) == ["2050 drag ended [1]"] and last.position == at(2700, 3600)
 }
 
 test "a finger that has stopped doesn't coast" {
   var screen = Screen {}
-  _ = screen.play(stroke([coasting_drag("drag")]))
-  reports = screen.play([(300ms, :lift(1, at(200, 0)))])
+  _ = screen.feed_reports(stroke([coasting_drag("drag")]))
+  reports = screen.feed_reports([(300ms, :lift(1, at(200, 0)))])
   expect describe(reports) == ["300 drag ended [1]"] and screen.arena.is_idle()
   expect reports[0].velocity == origin and not reports[0].is_coasting
 }
@@ -74,28 +74,30 @@ test "only a finite speed coasts, however great" {
   (x, phase) = each((1e200, "moved"), (F64.max_value(), "ended"))
   var screen = Screen {}
   expect describe(screen.flick(10ms, Point { x, y: 0.0 }))[1] == "10 drag {phase} [1]"
-  _ = screen.run(1h)
+  _ = screen.advance_reports(1h)
   expect screen.arena.is_idle()
 }
 
 test "a quick tap within the slop doesn't coast" {
   var screen = Screen {}
   contestant = each(coasting_drag("drag"), coasting_pan_zoom)
-  expect screen.play([(0ms, :press(1, origin, [contestant])), (1ms, :lift(1, at(8, 0)))]) == []
+  expect screen.feed_reports([(0ms, :press(1, origin, [contestant])), (1ms, :lift(1, at(8, 0)))])
+    == []
   expect screen.arena.is_idle()
 }
 
 test "a cancelled gesture doesn't coast" {
   var screen = Screen {}
-  _ = screen.play(stroke(the_map))
-  reports = screen.play([(200ms, each<Event<Text, Script>>(:cancel(1), :press(1, origin, [])))])
+  _ = screen.feed_reports(stroke(the_map))
+  reports =
+    screen.feed_reports([(200ms, each<Event<Text, Script>>(:cancel(1), :press(1, origin, [])))])
   expect describe(reports) == ["200 map cancelled [1]"] and not reports[0].is_coasting
   expect screen.arena.is_idle()
 }
 
 test "a zoom about a still centre doesn't coast" {
   var screen = Screen {}
-  last = screen.play([
+  last = screen.feed_reports([
     (0ms, :press(1, at(100, 0), the_map)),
     (0ms, :press(2, at(200, 0), the_map)),
     (100ms, :move(1, at(50, 0))),
@@ -112,23 +114,23 @@ test "a pinch that ends with a finger down doesn't coast" {
   pinch = [named("pinch", :pinch(Pinch { coasting: Coasting {} }))]
   var screen = Screen {}
   for pointer in [1, 2] {
-    _ = screen.feed(0ms, :press(pointer, at(0, 50 * pointer), pinch))
+    _ = screen.feed_text(0ms, :press(pointer, at(0, 50 * pointer), pinch))
   }
 
-  expect screen.feed(50ms, :lift(1, at(300, 50))) == ["50 pinch ended [1, 2]"]
-  expect screen.feed(50ms, :lift(2, at(300, 100))) == [] and screen.arena.is_idle()
+  expect screen.feed_text(50ms, :lift(1, at(300, 50))) == ["50 pinch ended [1, 2]"]
+  expect screen.feed_text(50ms, :lift(2, at(300, 100))) == [] and screen.arena.is_idle()
 }
 
 test "a zoomed map coasts as far on the screen, and keeps its scale" {
   var screen = Screen {}
-  lifted = screen.play([
+  lifted = screen.feed_reports([
     (0ms, :press(1, origin, the_map)),
     (0ms, :press(2, at(100, 0), the_map)),
     (10ms, :lift(2, at(200, 0))),
     (110ms, :lift(1, at(0, 100))),
   ]).last() else panic("it's a pinch")
 
-  reports = screen.run(1s)
+  reports = screen.advance_reports(1s)
   expect lifted.total == Transform { scale: 2.0, offset: at(0, 100) }
   expect reports.last()?.total == Transform { scale: 2.0, offset: at(0, 350) }
   expect reports.all(report => report.change.scale == 1.0)
@@ -138,24 +140,24 @@ test "other presses, and events of the lifted pointer, leave a coast alone" {
   var quiet = Screen {}, busy = Screen {}
   expect quiet.fling_the_map() == busy.fling_the_map()
   pointer = each(1, 2)
-  reports = busy.play([
+  reports = busy.feed_reports([
     (210ms, :press(pointer, origin, [named("button", :tap(Tap {}))])),
     (220ms, :lift(pointer, origin)),
     (230ms, :cancel(1)),
     (240ms, :move(1, origin)),
     (250ms, :lift(1, origin)),
-  ]) + busy.run(1s)
+  ]) + busy.advance_reports(1s)
 
   expect describe(reports.filter(report => report.name != "map"))
     == ["220 button began [{pointer}]", "220 button ended [{pointer}]"]
 
-  expect reports.filter(report => report.name == "map") == quiet.run(1s)
+  expect reports.filter(report => report.name == "map") == quiet.advance_reports(1s)
 }
 
 test "a reset cancels a coast where it has got to" {
   var screen = Screen {}
   _ = screen.fling_the_map()
-  last = screen.arena.reset(300ms, follow_script).last() else panic("it's cancelled")
+  last = screen.reset_reports(300ms).last() else panic("it's cancelled")
   expect describe([last]) == ["300 map cancelled [1]"] and last.is_coasting
   expect last.position == at(290, 0) and last.velocity == at(800, 0)
 }
@@ -163,16 +165,15 @@ test "a reset cancels a coast where it has got to" {
 test "a reset that puts the clock back doesn't take the coast back" {
   var screen = Screen {}
   _ = screen.fling_the_map()
-  moved = screen.run(216ms)[0]
-  expect screen.arena.reset(0ms, follow_script)
-    == [Report { ..moved, phase: :cancelled, change: Transform {} }]
+  moved = screen.advance_reports(216ms)[0]
+  expect screen.reset_reports(0ms) == [Report { ..moved, phase: :cancelled, change: Transform {} }]
 }
 
 test "a coast that would outlast the clock ends with it" {
   forever = Duration.from_ms(Int.max_value())
   var screen = Screen {}
   _ = screen.flick(10ms, at(10, 0), Coasting { slowing: 1e-300, interval: forever / 3 })
-  expect screen.run(forever).map(report => report.phase) == [:moved, :moved, :ended]
+  expect screen.advance_reports(forever).map(report => report.phase) == [:moved, :moved, :ended]
   expect screen.arena.is_idle()
 }
 
@@ -197,9 +198,11 @@ test "a coast never speeds up or turns back, and rests in one place whatever the
     interval = if steps == 0 { lasts * 5 } else { max(1us, lasts / steps - 1us * rng.below(2)) }
     coasting = Coasting { least_speed: speed / 2.0, top_speed, slowing, interval }
     var screen = Screen {}
-    _ = screen.feed(0ms, :press(1, origin, [named("drag", :drag(Drag { slop: 0.0, coasting }))]))
-    var previous = screen.play([(100ms, :lift(1, to))])[1]
-    for report in screen.run(100ms + lasts * 10) {
+    _ = screen.feed_text(0ms, :press(1, origin, [
+      named("drag", :drag(Drag { slop: 0.0, coasting })),
+    ]))
+    var previous = screen.feed_reports([(100ms, :lift(1, to))])[1]
+    for report in screen.advance_reports(100ms + lasts * 10) {
       expect report.time == previous.time + interval and previous.phase == :moved
       expect (report.phase == :ended) == (report.velocity == origin)
       expect report.velocity.length() <= previous.velocity.length()

@@ -69,35 +69,36 @@ pub fn describe(reports: [Report<Text, Script>]) -> List<Text> {
   })
 }
 
+// Each method makes the arena's call of that name, and gives either its reports or their text, as
+// `describe` writes it.
 pub type Screen { pub arena: Arena<Text, Script> = Arena.new() }
 
-pub fn Screen.feed(edit self, time: Time, event: Event<Text, Script>) -> List<Text> {
-  describe(@arena.feed(time, event, follow_script))
-}
-
-pub fn Screen.play(edit self, recording: Recording) -> List<Report<Text, Script>> {
+pub fn Screen.feed_reports(edit self, recording: Recording) -> List<Report<Text, Script>> {
   var reports = List<Report<Text, Script>>()
   for (time, event) in recording { reports.append(@arena.feed(time, event, follow_script)) }
   reports
 }
 
-// Advances, and returns the reports in full.
-pub fn Screen.run(edit self, time: Time) -> List<Report<Text, Script>> {
+pub fn Screen.advance_reports(edit self, time: Time) -> List<Report<Text, Script>> {
   @arena.advance(time, follow_script)
 }
+
+pub fn Screen.reset_reports(edit self, time: Time) -> List<Report<Text, Script>> {
+  @arena.reset(time, follow_script)
+}
+
+pub fn Screen.feed_text(edit self, time: Time, event: Event<Text, Script>) -> List<Text> {
+  describe(@feed_reports([(time, event)]))
+}
+
+pub fn Screen.advance_text(edit self, time: Time) -> List<Text> { describe(@advance_reports(time)) }
+
+pub fn Screen.reset_text(edit self, time: Time) -> List<Text> { describe(@reset_reports(time)) }
 
 // The stroke on the map, lifted at once, which coasts from (200, 0) at 200 ms to (450, 0) at 700
 // ms.
 pub fn Screen.fling_the_map(edit self) -> Report<Text, Script> {
-  _ = @play(stroke(the_map))
-  [lifted] = @play([(200ms, :lift(1, at(200, 0)))]) else panic("the lift has one report")
+  _ = @feed_reports(stroke(the_map))
+  [lifted] = @feed_reports([(200ms, :lift(1, at(200, 0)))]) else panic("the lift has one report")
   lifted
-}
-
-pub fn Screen.advance(edit self, time: Time) -> List<Text> {
-  describe(@arena.advance(time, follow_script))
-}
-
-pub fn Screen.reset(edit self, time: Time) -> List<Text> {
-  describe(@arena.reset(time, follow_script))
 }

@@ -1,7 +1,7 @@
 // A flung drag that comes to rest on a notch.
 import gestures { Axis, Coasting, Contestant, Drag, Notches, Offset, Pinch, Point, Report, Spacing }
 import random
-import ./helpers { Screen, Script, at, describe, follow_script, is_close, named, origin, stroke }
+import ./helpers { Screen, Script, at, describe, is_close, named, origin, stroke }
 import ./random_input { pick }
 
 const rows = Coasting { notches: Notches { spacing: 40.0 } }
@@ -21,13 +21,13 @@ fn Screen.fling(
   contestant: Contestant<Text, Script>,
   to: Point,
 ) -> List<Report<Text, Script>> {
-  @play([(0ms, :press(1, origin, [contestant])), (100ms, :lift(1, to))])
+  @feed_reports([(0ms, :press(1, origin, [contestant])), (100ms, :lift(1, to))])
 }
 
 // All the reports of a fling that's left to run.
 fn spin(contestant: Contestant<Text, Script>, to: Point) -> List<Report<Text, Script>> {
   var screen = Screen {}
-  reports = screen.fling(contestant, to) + screen.run(1h)
+  reports = screen.fling(contestant, to) + screen.advance_reports(1h)
   expect screen.arena.is_idle()
   reports
 }
@@ -71,7 +71,7 @@ test "only the velocity along the axis is cut down to the top speed, and sets of
 
 test "a lift that's too slow along the axis ends the drag where it is" {
   var screen = Screen {}
-  last = screen.play([
+  last = screen.feed_reports([
     (0ms, :press(1, origin, [wheel()])),
     (100ms, :move(1, at(0, 100))),
     (200ms, :move(1, at(0, 100))),
@@ -87,11 +87,11 @@ test "a lift that's too slow along the axis ends the drag where it is" {
 test "a catch stops a wheel between notches, and it keeps its own" {
   var screen = Screen {}
   _ = screen.fling(wheel(), at(0, 100))
-  caught = screen.play([(360ms, :press(2, at(0, 500), [wheel(shifted_rows)]))]).last()
+  caught = screen.feed_reports([(360ms, :press(2, at(0, 500), [wheel(shifted_rows)]))]).last()
     else panic("it's caught")
   expect is_close(caught.total.offset, at(0, 295)) and not caught.is_coasting
 
-  reports = screen.play([(460ms, :lift(2, at(0, 600)))]) + screen.run(1h)
+  reports = screen.feed_reports([(460ms, :lift(2, at(0, 600)))]) + screen.advance_reports(1h)
   (time, offset) = rest(reports)
   expect time == 956 and is_close(offset, at(0, 640))
   expect is_close(reports[reports.size - 1].position, at(0, 845))
@@ -107,7 +107,7 @@ test "an origin of minus the wheel's shift lines its rows up, as README.md says"
 test "a reset cancels a wheel between notches" {
   var screen = Screen {}
   _ = screen.fling(wheel(), at(0, 100))
-  last = screen.arena.reset(360ms, follow_script).last() else panic("it's cancelled")
+  last = screen.reset_reports(360ms).last() else panic("it's cancelled")
   expect describe([last]) == ["360 wheel cancelled [1]"]
   expect is_close(last.total.offset, at(0, 295)) and is_close(last.velocity, at(0, 500))
 }
@@ -129,7 +129,7 @@ test "a nudge whose nearest notch is behind it ends where it lifts" {
   (spacing, time, y, speed) = each((40.0, 200, 41, 205), (400.0, 180, 9, 50), (40.0, 100, 10, 100))
   sign = each(1, -1)
   var screen = Screen {}
-  reports = screen.play([
+  reports = screen.feed_reports([
     (0ms, :press(1, origin, [wheel(Coasting { notches: Notches { spacing } })])),
     (1ms * time, :lift(1, at(0, y * sign))),
   ])
@@ -146,19 +146,19 @@ test "a nudge whose nearest notch is behind it ends where it lifts" {
 
 test "a tie between a notch behind and one ahead coasts on" {
   var screen = Screen {}
-  reports = screen.play([
+  reports = screen.feed_reports([
     (0ms, :press(1, origin, [wheel()])),
     (100ms, :move(1, at(0, 30))),
     (200ms, :lift(1, at(0, 50))),
-  ]) + screen.run(1h)
+  ]) + screen.advance_reports(1h)
 
   expect rest(reports) == (504, at(0, 80))
 }
 
 test "a gentle lift on a notch sets off, and goes nowhere" {
   var screen = Screen {}
-  reports = screen.play([(0ms, :press(1, origin, [wheel()])), (200ms, :lift(1, at(0, 40)))])
-    + screen.run(1h)
+  reports = screen.feed_reports([(0ms, :press(1, origin, [wheel()])), (200ms, :lift(1, at(0, 40)))])
+    + screen.advance_reports(1h)
   expect describe(reports) == ["200 wheel began [1]", "200 wheel moved [1]", "216 wheel ended [1]"]
   expect rest(reports) == (216, at(0, 40))
 }
@@ -179,12 +179,12 @@ test "a rounding error doesn't carry a coast off the notch that it set off on" {
 // The last report of a stroke that goes back, and then lifts gently at about where it landed.
 fn after_returning(notches: Notches, y: F64) -> Report<Text, Script> {
   var screen = Screen {}
-  reports = screen.play([
+  reports = screen.feed_reports([
     (0ms, :press(1, origin, [wheel(Coasting { notches })])),
     (100ms, :move(1, at(0, -30))),
     (400ms, :move(1, at(0, -6))),
     (500ms, :lift(1, Point { x: 0.0, y })),
-  ]) + screen.run(1h)
+  ]) + screen.advance_reports(1h)
 
   reports[reports.size - 1]
 }
@@ -232,11 +232,11 @@ test "a distant origin costs no precision" {
 test "notches that are too fine to count leave a coast as it was, even on its way back to 0" {
   sign = each(1, -1)
   var screen = Screen {}
-  reports = screen.play([
+  reports = screen.feed_reports([
     (0ms, :press(1, origin, [wheel(Coasting { notches: Notches { spacing: 1e-307 } })])),
     (100ms, :move(1, at(0, 1000 * sign))),
     (200ms, :lift(1, at(0, 900 * sign))),
-  ]) + screen.run(1h)
+  ]) + screen.advance_reports(1h)
 
   expect rest(reports) == (712, at(0, 650 * sign))
 }
@@ -248,8 +248,8 @@ test "a spacing has to be positive and finite, and an origin finite" {
 
 test "notches do nothing while a finger is down" {
   var notched = Screen {}, plain = Screen {}
-  expect notched.play(stroke([wheel(shifted_rows, :horizontal)]))
-    == plain.play(stroke([wheel(Coasting {}, :horizontal)]))
+  expect notched.feed_reports(stroke([wheel(shifted_rows, :horizontal)]))
+    == plain.feed_reports(stroke([wheel(Coasting {}, :horizontal)]))
 }
 
 // The sizes run from tiny to huge, and the notches from far finer than the coast to far coarser.
@@ -291,7 +291,7 @@ test "a wheel never speeds up or turns back, and rests on one notch whatever the
     var previous = screen.fling(wheel(Coasting { ..settings, interval }, axis, 0.0), to)[1]
     expect (previous.velocity - onward.scale(speed)).length() <= 1e-12 * speed
 
-    for report in screen.run(100ms + longest * 10) {
+    for report in screen.advance_reports(100ms + longest * 10) {
       expect report.time == previous.time + interval and previous.phase == :moved
       expect (report.phase == :ended) == (report.velocity == origin)
       expect 0.0 <= report.velocity.dot(onward) <= previous.velocity.dot(onward)

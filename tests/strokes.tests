@@ -48,7 +48,7 @@ test "every stroke is a tap, a hold or a drag, whatever the other fingers do" (s
   events.sort_by(timed => timed.time)
 
   var screen = Screen {}, reports = List<Text>()
-  for timed in events { reports.append(screen.feed(timed.time, timed.event)) }
+  for timed in events { reports.append(screen.feed_text(timed.time, timed.event)) }
   expect reports.filter(report => not report.contains("moved")).sorted() == expected.sorted()
   expect screen.arena.is_idle()
 }
@@ -123,8 +123,8 @@ test "taps that have lifted make no difference to a later pinch, and are each re
   }
 
   var plain = Screen {}, tapped = Screen {}
-  reports = tapped.play(taps + fingers) + tapped.run(1h)
-  expect pinches(reports) == pinches(plain.play(fingers) + plain.run(1h))
+  reports = tapped.feed_reports(taps + fingers) + tapped.advance_reports(1h)
+  expect pinches(reports) == pinches(plain.feed_reports(fingers) + plain.advance_reports(1h))
 
   ended = reports.filter(report => report.phase == :ended)
   counted = ended.flat_map(report => report.touches.map(touch => Int(touch.press)))
@@ -155,14 +155,14 @@ test "a flick begins the same gestures whether or not a move comes before its li
     pointer = rng.below(is_down.size)
     if is_down[pointer] {
       var abrupt = copy screen, gradual = copy screen
-      flick = abrupt.feed(time, :lift(pointer, at(90, 0)))
-      moved = gradual.feed(time, :move(pointer, at(90, 0)))
-      lifted = gradual.feed(time, :lift(pointer, at(90, 0)))
+      flick = abrupt.feed_text(time, :lift(pointer, at(90, 0)))
+      moved = gradual.feed_text(time, :move(pointer, at(90, 0)))
+      lifted = gradual.feed_text(time, :lift(pointer, at(90, 0)))
       expect beginnings(flick) == beginnings(moved + lifted)
 
-      _ = screen.feed(time, :lift(pointer, at(0, 0)))
+      _ = screen.feed_text(time, :lift(pointer, at(0, 0)))
     } else {
-      _ = screen.feed(time, :press(pointer, at(0, 0), contestants))
+      _ = screen.feed_text(time, :press(pointer, at(0, 0), contestants))
     }
 
     is_down[pointer] = not is_down[pointer]

@@ -8,23 +8,23 @@ test "a steady stroke has a steady velocity, which fades once the finger rests" 
   (time, velocity) =
     each((200ms, at(1000, 0)), (205ms, at(950, 0)), (250ms, at(500, 0)), (300ms, origin))
   var screen = Screen {}
-  moves = screen.play(stroke([drag]))
+  moves = screen.feed_reports(stroke([drag]))
   expect moves.size == 20 and describe(moves)[0] == "10 drag began [1]"
   expect moves.all(report => report.velocity == at(1000, 0))
 
-  lifted = screen.play([(time, :lift(1, at(200, 0)))])
+  lifted = screen.feed_reports([(time, :lift(1, at(200, 0)))])
   expect describe(lifted) == ["{time.ms()} drag ended [1]"] and lifted[0].velocity == velocity
 }
 
 test "a move after a long rest is spread over all of that time" {
   var screen = Screen {}
-  reports = screen.play([(0ms, :press(1, origin, [drag])), (2s, :move(1, at(0, -100)))])
+  reports = screen.feed_reports([(0ms, :press(1, origin, [drag])), (2s, :move(1, at(0, -100)))])
   expect reports[0].velocity == at(0, -50)
 }
 
 test "a move at the time of the press is in the total, and not in the velocity" {
   var screen = Screen {}
-  reports = screen.play([
+  reports = screen.feed_reports([
     (0ms, :press(1, origin, [drag])),
     (0ms, :move(1, at(50, 0))),
     (10ms, :move(1, at(51, 0))),
@@ -36,16 +36,18 @@ test "a move at the time of the press is in the total, and not in the velocity" 
 
 test "a finger that comes or goes adds no movement" {
   var screen = Screen {}
-  _ = screen.play(stroke([pan_zoom]))
-  reports =
-    screen.play([(210ms, :press(2, at(900, 900), [pan_zoom])), (220ms, :lift(1, at(200, 0)))])
+  _ = screen.feed_reports(stroke([pan_zoom]))
+  reports = screen.feed_reports([
+    (210ms, :press(2, at(900, 900), [pan_zoom])),
+    (220ms, :lift(1, at(200, 0))),
+  ])
 
   expect reports.map(report => report.velocity) == [at(900, 0), at(800, 0)]
 }
 
 test "fingers that move at one time share the time since the last event" {
   var screen = Screen {}
-  reports = screen.play([
+  reports = screen.feed_reports([
     (0ms, :press(1, origin, [pan_zoom])),
     (0ms, :press(2, at(100, 0), [pan_zoom])),
     (200ms, :move(1, at(0, 40))),
@@ -58,7 +60,7 @@ test "fingers that move at one time share the time since the last event" {
 test "velocity counts from the last press that was taken before the gesture began" {
   both = [pair([:wait, :wait, :wait, :claim])]
   var screen = Screen {}
-  reports = screen.play([
+  reports = screen.feed_reports([
     (0ms, :press(1, origin, both)),
     (10ms, :move(1, at(500, 0))),
     (20ms, :press(2, at(600, 0), both)),
@@ -72,7 +74,7 @@ test "velocity holds from one end of time to the other" {
   (first, last) = (Duration.from_ms(Int.min_value()), Duration.from_ms(Int.max_value()))
   (landed, moved) = each((first, first + 10ms), (last - 10ms, last), (first, last))
   var screen = Screen {}
-  reports = screen.play([(landed, :press(1, origin, [drag])), (moved, :move(1, at(10, 0)))])
+  reports = screen.feed_reports([(landed, :press(1, origin, [drag])), (moved, :move(1, at(10, 0)))])
   seconds = moved.float_seconds() - landed.float_seconds()
   expected = if seconds > 1.0 { 10.0 / seconds } else { 1000.0 }
   expect (reports[0].velocity.x / expected - 1.0).abs() < 1e-9
