@@ -6,7 +6,7 @@ import ./helpers {
 }
 
 // Presses pointer 1, and lifts it 50 ms later.
-fn Screen.tap(
+fn Screen.tap_text(
   edit self,
   time: Time,
   position: Point,
@@ -81,7 +81,7 @@ test "an arena needs no custom state" {
 
 test "a tap is reported as its finger lifts" {
   var screen = Screen {}
-  expect screen.tap(0ms, origin, [tap, hold, drag]) == ["50 tap began [1]", "50 tap ended [1]"]
+  expect screen.tap_text(0ms, origin, [tap, hold, drag]) == ["50 tap began [1]", "50 tap ended [1]"]
   expect screen.arena.is_idle()
 }
 
@@ -98,8 +98,8 @@ test "a press that's too long or strays is no tap" {
 test "a double tap beats its two taps, whichever is listed first" {
   contestants = each([tap, double], [double, tap])
   var screen = Screen {}
-  expect screen.tap(0ms, origin, contestants) == []
-  expect screen.tap(349ms, at(40, 0), contestants)
+  expect screen.tap_text(0ms, origin, contestants) == []
+  expect screen.tap_text(349ms, at(40, 0), contestants)
     == ["399 double began [1, 1]", "399 double ended [1, 1]"]
 
   expect screen.arena.is_idle()
@@ -107,16 +107,16 @@ test "a double tap beats its two taps, whichever is listed first" {
 
 test "a tap is reported once it's too late for a double tap" {
   var screen = Screen {}
-  _ = screen.tap(0ms, origin, [tap, double])
-  expect screen.tap(350ms, origin, [tap, double]) == ["350 tap began [1]", "350 tap ended [1]"]
+  _ = screen.tap_text(0ms, origin, [tap, double])
+  expect screen.tap_text(350ms, origin, [tap, double]) == ["350 tap began [1]", "350 tap ended [1]"]
   expect screen.advance_text(1s) == ["700 tap began [1]", "700 tap ended [1]"]
 }
 
 test "a tap far from the last one can start its own double tap" {
   var screen = Screen {}
-  _ = screen.tap(0ms, origin, [tap, double])
-  expect screen.tap(100ms, at(41, 0), [tap, double]) == []
-  expect screen.tap(200ms, at(41, 0), [tap, double])
+  _ = screen.tap_text(0ms, origin, [tap, double])
+  expect screen.tap_text(100ms, at(41, 0), [tap, double]) == []
+  expect screen.tap_text(200ms, at(41, 0), [tap, double])
     == ["250 double began [1, 1]", "250 double ended [1, 1]"]
 
   expect screen.advance_text(1s) == ["350 tap began [1]", "350 tap ended [1]"]
@@ -124,7 +124,10 @@ test "a tap far from the last one can start its own double tap" {
 
 test "a row of taps can't creep away from its first" {
   var screen = Screen {}
-  for n in 0..3 { expect screen.tap(100ms * n, at(30 * n, 0), [triple]) == [] }
+  for n in 0..3 {
+    expect screen.tap_text(100ms * n, at(30 * n, 0), [triple]) == []
+  }
+
   expect screen.advance_text(1s) == []
 }
 
@@ -144,7 +147,7 @@ test "the longest row of taps wins" {
   )
   var screen = Screen {}, reports = List<Text>()
   for n in 0..count {
-    reports.append(screen.tap(100ms * n, origin, [tap, double, triple]))
+    reports.append(screen.tap_text(100ms * n, origin, [tap, double, triple]))
   }
 
   reports.append(screen.advance_text(1s))
@@ -153,7 +156,7 @@ test "the longest row of taps wins" {
 
 test "a tap isn't lost when the next press turns into a drag" {
   var screen = Screen {}
-  _ = screen.tap(0ms, origin, [tap, double, drag])
+  _ = screen.tap_text(0ms, origin, [tap, double, drag])
   _ = screen.feed_text(100ms, :press(1, origin, [tap, double, drag]))
   expect screen.feed_text(110ms, :move(1, at(20, 0)))
     == ["110 drag began [1]", "110 tap began [1]", "110 tap ended [1]"]
@@ -215,7 +218,7 @@ test "two fingers that rest on the map just after a tap are a pinch, and not a h
 
 test "one finger is no pinch, and doesn't hold up a tap" {
   var screen = Screen {}
-  expect screen.tap(0ms, origin, [each(pinch, pan_zoom), tap])
+  expect screen.tap_text(0ms, origin, [each(pinch, pan_zoom), tap])
     == ["50 tap began [1]", "50 tap ended [1]"]
 
   _ = screen.feed_text(100ms, :press(1, origin, [pinch]))
@@ -307,9 +310,9 @@ test "a finger that's left over from a two-finger pinch joins no new one" {
 
 test "a tap elsewhere doesn't break a row of taps" {
   var screen = Screen {}
-  expect screen.tap(0ms, origin, [tap, double]) == []
-  expect screen.tap(150ms, at(200, 0), [tap, double]) == []
-  expect screen.tap(300ms, origin, [tap, double])
+  expect screen.tap_text(0ms, origin, [tap, double]) == []
+  expect screen.tap_text(150ms, at(200, 0), [tap, double]) == []
+  expect screen.tap_text(300ms, origin, [tap, double])
     == ["350 double began [1, 1]", "350 double ended [1, 1]"]
   expect screen.advance_text(1s) == ["500 tap began [1]", "500 tap ended [1]"]
 }

@@ -1,21 +1,11 @@
 // When a drag or a pinch coasts, and where that takes it.
-import gestures { Coasting, Drag, Event, Pinch, Point, Rate, Report, Tap, Time, Transform }
+import gestures { Coasting, Drag, Event, Pinch, Point, Rate, Report, Tap, Transform }
 import random
 import ./helpers {
-  Screen, Script, at, coasting_drag, coasting_pan_zoom, describe, is_close, named, origin, pair,
-  stroke, the_map,
+  Screen, Script, at, coasting_drag, coasting_pan_zoom, describe, is_close, named, origin, stroke,
+  the_map,
 }
 import ./random_input { pick }
-
-// A drag from the origin at 0 ms, with no move before its lift.
-fn Screen.flick(
-  edit self,
-  time: Time,
-  to: Point,
-  coasting: Coasting = Coasting {},
-) -> List<Report<Text, Script>> {
-  @feed_reports([(0ms, :press(1, origin, [coasting_drag("drag", coasting)])), (time, :lift(1, to))])
-}
 
 test "a flung map slows evenly to rest" {
   var screen = Screen {}
@@ -42,7 +32,7 @@ test "a coast is the same however the clock is ticked" {
 
 test "a flick begins, and then coasts at no more than the top speed" {
   var screen = Screen {}
-  reports = screen.flick(50ms, at(300, 400))
+  reports = screen.fling(coasting_drag("drag"), at(300, 400), 50ms)
   expect describe(reports) == ["50 drag began [1]", "50 drag moved [1]"]
   expect reports.map(report => (report.velocity, report.is_coasting, report.change.offset))
     == [(at(6000, 8000), false, at(300, 400)), (at(2400, 3200), true, origin)]
@@ -62,18 +52,21 @@ test "a finger that has stopped doesn't coast" {
 test "the least speed is enough to coast" {
   (time, phase) = each((200ms, "moved"), (201ms, "ended"))
   var screen = Screen {}
-  expect describe(screen.flick(time, at(6, 8)))[1] == "{time.ms()} drag {phase} [1]"
+  expect describe(screen.fling(coasting_drag("drag"), at(6, 8), time))[1]
+    == "{time.ms()} drag {phase} [1]"
 }
 
 test "a top speed below the least speed still applies" {
   var screen = Screen {}
-  expect screen.flick(100ms, at(10, 0), Coasting { top_speed: 20.0 })[1].velocity == at(20, 0)
+  sluggish = coasting_drag("drag", Coasting { top_speed: 20.0 })
+  expect screen.fling(sluggish, at(10, 0))[1].velocity == at(20, 0)
 }
 
 test "only a finite speed coasts, however great" {
   (x, phase) = each((1e200, "moved"), (F64.max_value(), "ended"))
   var screen = Screen {}
-  expect describe(screen.flick(10ms, Point { x, y: 0.0 }))[1] == "10 drag {phase} [1]"
+  expect describe(screen.fling(coasting_drag("drag"), Point { x, y: 0.0 }, 10ms))[1]
+    == "10 drag {phase} [1]"
   _ = screen.advance_reports(1h)
   expect screen.arena.is_idle()
 }
@@ -172,7 +165,8 @@ test "a reset that puts the clock back doesn't take the coast back" {
 test "a coast that would outlast the clock ends with it" {
   forever = Duration.from_ms(Int.max_value())
   var screen = Screen {}
-  _ = screen.flick(10ms, at(10, 0), Coasting { slowing: 1e-300, interval: forever / 3 })
+  endless = coasting_drag("drag", Coasting { slowing: 1e-300, interval: forever / 3 })
+  _ = screen.fling(endless, at(10, 0), 10ms)
   expect screen.advance_reports(forever).map(report => report.phase) == [:moved, :moved, :ended]
   expect screen.arena.is_idle()
 }

@@ -69,8 +69,8 @@ pub fn describe(reports: [Report<Text, Script>]) -> List<Text> {
   })
 }
 
-// Each method makes the arena's call of that name, and gives either its reports or their text, as
-// `describe` writes it.
+// It has two methods for each of the arena's calls. One gives the reports, and the other their
+// text, as `describe` writes it.
 pub type Screen { pub arena: Arena<Text, Script> = Arena.new() }
 
 pub fn Screen.feed_reports(edit self, recording: Recording) -> List<Report<Text, Script>> {
@@ -94,6 +94,16 @@ pub fn Screen.feed_text(edit self, time: Time, event: Event<Text, Script>) -> Li
 pub fn Screen.advance_text(edit self, time: Time) -> List<Text> { describe(@advance_reports(time)) }
 
 pub fn Screen.reset_text(edit self, time: Time) -> List<Text> { describe(@reset_reports(time)) }
+
+// Pointer 1 lands on the origin at 0 ms, and lifts at `to` with no move in between.
+pub fn Screen.fling(
+  edit self,
+  contestant: Contestant<Text, Script>,
+  to: Point,
+  lifts_at: Time = 100ms,
+) -> List<Report<Text, Script>> {
+  @feed_reports([(0ms, :press(1, origin, [contestant])), (lifts_at, :lift(1, to))])
+}
 
 // The stroke on the map, lifted at once, which coasts from (200, 0) at 200 ms to (450, 0) at 700
 // ms.

@@ -1,18 +1,17 @@
 // The positions and transforms that reports carry.
-import gestures { Arena, Event, Pinch, Point, Report, Transform }
-import ./helpers { Script, at, follow_script, named, pair, scripted }
+import gestures { Event, Point, Report, Transform }
+import ./helpers { Screen, Script, at, pair, pan_zoom, scripted }
 
-// Feeds the events to a new arena, and returns all its reports.
-fn play(events: [Event<Text, Script>]) -> List<Report<Text, Script>> {
-  var arena = Arena<Text, Script>.new(), reports = List<Report<Text, Script>>()
-  for event in events { reports.append(arena.feed(0ms, event, follow_script)) }
-  reports
+// What a new arena reports for events that all come at 0 ms.
+fn reports_of(events: [Event<Text, Script>]) -> List<Report<Text, Script>> {
+  var screen = Screen {}
+  screen.feed_reports(events.map(event => (0ms, event)))
 }
 
 fn is_near(a: Point, b: Point) -> Bool { (a - b).length() < 1e-6 }
 
 test "the first report has the movement from before the gesture began" {
-  reports = play([
+  reports = reports_of([
     :press(1, at(10, 10), [scripted("a", [:wait, :wait, :claim])]),
     :move(1, at(13, 10)),
     :move(1, at(20, 12)),
@@ -26,7 +25,7 @@ test "the first report has the movement from before the gesture began" {
 
 test "what was under two fingers stays under them" {
   both = [pair([:claim])]
-  reports = play([
+  reports = reports_of([
     :press(1, at(100, 50), both),
     :press(2, at(200, 50), both),
     :move(2, at(400, 50)),
@@ -41,7 +40,7 @@ test "what was under two fingers stays under them" {
 
 test "nothing jumps when a finger lands or lifts" {
   both = [pair([:claim])]
-  reports = play([
+  reports = reports_of([
     :press(1, at(0, 0), both),
     :press(2, at(100, 0), both),
     :lift(1, at(0, 0)),
@@ -54,13 +53,14 @@ test "nothing jumps when a finger lands or lifts" {
 
 test "movement before a gesture's last early press isn't counted" {
   both = [pair([:wait, :wait, :claim])]
-  reports = play([:press(1, at(0, 0), both), :move(1, at(500, 0)), :press(2, at(600, 0), both)])
+  reports =
+    reports_of([:press(1, at(0, 0), both), :move(1, at(500, 0)), :press(2, at(600, 0), both)])
   expect reports[0].total == Transform {} and reports[0].change == Transform {}
 }
 
 test "fingers that land on one spot, or meet, don't spoil the scale" {
   both = [pair([:claim])]
-  reports = play([
+  reports = reports_of([
     :press(1, at(7, 7), both),
     :press(2, at(7, 7), both),
     :move(2, at(107, 7)),
@@ -80,15 +80,15 @@ test "a gesture's changes add up to its total" (moves: List<(Bool, u8, u8)>) {
   }
 
   var sum = Transform {}
-  for report in play(events) {
+  for report in reports_of(events) {
     sum = sum.then(report.change)
     expect [at(0, 0), at(9, 9)].all(point => is_near(sum.apply(point), report.total.apply(point)))
   }
 }
 
 test "a pan doesn't zoom by a finger that came and went before it began" {
-  contestants = [named("map", :pinch(Pinch { min_pointers: 1 })), pair([])]
-  reports = play([
+  contestants = [pan_zoom, pair([])]
+  reports = reports_of([
     :press(1, at(0, 0), contestants),
     :press(2, at(20, 0), contestants),
     :lift(2, at(28, 0)),

@@ -15,15 +15,6 @@ fn wheel(
   named("wheel", :drag(Drag { slop, axis, coasting }))
 }
 
-// A finger lands on the origin at 0 ms, and lifts at 100 ms.
-fn Screen.fling(
-  edit self,
-  contestant: Contestant<Text, Script>,
-  to: Point,
-) -> List<Report<Text, Script>> {
-  @feed_reports([(0ms, :press(1, origin, [contestant])), (100ms, :lift(1, to))])
-}
-
 // All the reports of a fling that's left to run.
 fn spin(contestant: Contestant<Text, Script>, to: Point) -> List<Report<Text, Script>> {
   var screen = Screen {}

@@ -9,15 +9,13 @@ import ./helpers {
 }
 import ./random_input { pick }
 
-data Timed { time: Time, event: Event<Text, Script> }
-
 // Adds a stroke's events, and returns the beginning and the ending that it should get.
-fn add_stroke(edit rng: Rng, edit events: List<Timed>, pointer: PointerId) -> List<Text> {
+fn add_stroke(edit rng: Rng, edit events: Recording, pointer: PointerId) -> List<Text> {
   var contestants: List<Contestant<Text, Script>> = [tap, hold, drag]
 
   rng.shuffle(edit contestants)
   landed = 1ms * rng.below(600)
-  events.push(Timed { time: landed, event: :press(pointer, at(0, 0), contestants) })
+  events.push((landed, :press(pointer, at(0, 0), contestants)))
 
   var time = landed, strayed: Time? = none
   for moves_left in reverse 0..1 + rng.below(4) {
@@ -29,7 +27,7 @@ fn add_stroke(edit rng: Rng, edit events: List<Timed>, pointer: PointerId) -> Li
       :lift(pointer, at(x, y))
     }
 
-    events.push(Timed { time, event })
+    events.push((time, event))
     if strayed is none and x * x + y * y > 8 * 8 { strayed = time }
   }
 
@@ -43,12 +41,12 @@ fn add_stroke(edit rng: Rng, edit events: List<Timed>, pointer: PointerId) -> Li
 }
 
 test "every stroke is a tap, a hold or a drag, whatever the other fingers do" (seed: Int) {
-  var rng = random.new(seed), events = List<Timed>(), expected = List<Text>()
+  var rng = random.new(seed), events: Recording = [], expected = List<Text>()
   for pointer in 0..5 { expected.append(add_stroke(edit rng, edit events, pointer)) }
-  events.sort_by(timed => timed.time)
+  events.sort_by(((time, _)) => time)
 
-  var screen = Screen {}, reports = List<Text>()
-  for timed in events { reports.append(screen.feed_text(timed.time, timed.event)) }
+  var screen = Screen {}
+  reports = describe(screen.feed_reports(events))
   expect reports.filter(report => not report.contains("moved")).sorted() == expected.sorted()
   expect screen.arena.is_idle()
 }
