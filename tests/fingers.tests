@@ -5,7 +5,7 @@ import gestures {
   Transform,
 }
 import random
-import ./helpers { at }
+import ./helpers { at, is_close, tolerance_at }
 
 const finger_count = 5
 
@@ -31,10 +31,8 @@ fn hand_at(positions: [Point]) -> Hand {
   hand
 }
 
-fn is_near(a: Point, b: Point) -> Bool { (a - b).length() <= 1e-9 * (1.0 + b.length()) }
-
 fn is_like(a: Transform, b: Transform) -> Bool {
-  (a.scale / b.scale - 1.0).abs() <= 1e-9 and is_near(a.offset, b.offset)
+  (a.scale / b.scale - 1.0).abs() <= 1e-9 and is_close(a.offset, b.offset, tolerance_at(b.offset))
 }
 
 test "what was under any number of fingers stays under them" {
@@ -150,7 +148,7 @@ test "positions and transforms follow the fingers that a gesture has down" (seed
 
     report = hand.feed(event, decision)
     expect report.touches.map(touch => touch.press) == expected.held.map(finger => finger.press)
-    expect is_near(report.position, expected.position())
+    expect is_close(report.position, expected.position(), tolerance_at(expected.position()))
     expect is_like(report.change, change)
     expect is_like(report.total, Transform {
       scale: total.scale * change.scale,

@@ -33,7 +33,10 @@ pub const origin = Point { x: 0.0, y: 0.0 }
 
 pub fn at(x: Int, y: Int) -> Point { Point { x: F64(x), y: F64(y) } }
 
-pub fn is_close(a: Point, b: Point) -> Bool { (a - b).length() < 1e-9 }
+pub fn is_close(a: Point, b: Point, tolerance: F64 = 1e-9) -> Bool { (a - b).length() < tolerance }
+
+// For a point that may be far from the origin, where rounding errors are greater.
+pub fn tolerance_at(point: Point) -> F64 { 1e-9 * (1.0 + point.length()) }
 
 // The usual contestants.
 pub const tap = named("tap", :tap(Tap {}))

@@ -1,14 +1,12 @@
 // The positions and transforms that reports carry.
-import gestures { Event, Point, Report, Transform }
-import ./helpers { Screen, Script, at, pair, pan_zoom, scripted }
+import gestures { Event, Report, Transform }
+import ./helpers { Screen, Script, at, is_close, pair, pan_zoom, scripted }
 
 // What a new arena reports for events that all come at 0 ms.
 fn reports_of(events: [Event<Text, Script>]) -> List<Report<Text, Script>> {
   var screen = Screen {}
   screen.feed_reports(events.map(event => (0ms, event)))
 }
-
-fn is_near(a: Point, b: Point) -> Bool { (a - b).length() < 1e-6 }
 
 test "the first report has the movement from before the gesture began" {
   reports = reports_of([
@@ -34,8 +32,8 @@ test "what was under two fingers stays under them" {
 
   last = reports[3]
   expect last.total.scale == 4.0 and last.position == at(200, 50)
-  expect is_near(last.total.apply(at(100, 50)), at(0, 50))
-  expect is_near(last.total.apply(at(200, 50)), at(400, 50))
+  expect is_close(last.total.apply(at(100, 50)), at(0, 50))
+  expect is_close(last.total.apply(at(200, 50)), at(400, 50))
 }
 
 test "nothing jumps when a finger lands or lifts" {
@@ -82,7 +80,9 @@ test "a gesture's changes add up to its total" (moves: List<(Bool, u8, u8)>) {
   var sum = Transform {}
   for report in reports_of(events) {
     sum = sum.then(report.change)
-    expect [at(0, 0), at(9, 9)].all(point => is_near(sum.apply(point), report.total.apply(point)))
+    expect [at(0, 0), at(9, 9)].all(
+      point => is_close(sum.apply(point), report.total.apply(point), 1e-6)
+    )
   }
 }
 

@@ -342,8 +342,8 @@ test "origins that are a whole number of spacings apart give the same reports" (
     expect describe(reports) == describe(expected)
     for n, report in reports {
       expect report.is_coasting == expected[n].is_coasting
-      expect (report.total.offset - expected[n].total.offset).length() < 1e-7
-      expect (report.velocity - expected[n].velocity).length() < 1e-5
+      expect is_close(report.total.offset, expected[n].total.offset, 1e-7)
+      expect is_close(report.velocity, expected[n].velocity, 1e-5)
     }
   }
 }

@@ -1,7 +1,7 @@
 // The rules, checked from the reports of long random sessions alone.
 import gestures { Arena, Event, GestureId, Phase, Point, PressId, Report, Time, Transform }
 import random
-import ./helpers { at }
+import ./helpers { at, is_close, tolerance_at }
 import ./random_input { Actor, Role, act, give, pointer_count, random_contestants, random_session }
 
 // What a caller knows from reading every report.
@@ -112,8 +112,7 @@ test "a gesture's changes add up to its total, through coasts and catches" (seed
     for report in give(edit arena, input) {
       expected = (totals.get(report.gesture) else Transform {}).then(report.change)
       expect (report.total.scale / expected.scale - 1.0).abs() < 1e-9
-      expect (report.total.offset - expected.offset).length()
-        < 1e-9 * (1.0 + expected.offset.length())
+      expect is_close(report.total.offset, expected.offset, tolerance_at(expected.offset))
       totals[report.gesture] = report.total
     }
   }
