@@ -1,8 +1,8 @@
 // A press that stops a coast.
 import gestures { Drag, Point, PressId, Tap, Transform }
 import ./helpers {
-  Screen, at, coasting_drag, coasting_pan_zoom, describe, is_close, named, origin, scripted, stroke,
-  the_map,
+  Screen, at, coasting_drag, coasting_pan_zoom, describe, is_close, named, origin, scripted, still,
+  stroke, the_map,
 }
 
 test "a finger stops the map, follows on with no slop, and selects nothing" {
@@ -21,7 +21,7 @@ test "a finger stops the map, follows on with no slop, and selects nothing" {
 
   expect reports.all(report => report.gesture == flung.gesture and not report.is_coasting)
   expect reports.map(report => report.total.offset) == [at(290, 0), at(292, 0), at(292, 0)]
-  expect reports.map(report => report.velocity) == [origin, at(100, 0), origin]
+  expect reports.map(report => report.velocity) == [still, at(100, 0), still]
   expect reports[0].touches.map(touch => touch.press) == [PressId(1)]
   expect reports[0].position == at(500, 500)
   expect is_close(reports[0].change.offset, Point { x: 3.216, y: 0.0 })

@@ -2,8 +2,8 @@
 import gestures { Coasting, Drag, Event, Pinch, Point, Rate, Report, Tap, Transform }
 import random
 import ./helpers {
-  Screen, Script, at, coasting_drag, coasting_pan_zoom, describe, is_close, named, origin, stroke,
-  the_map,
+  Screen, Script, at, coasting_drag, coasting_pan_zoom, describe, is_close, named, origin, still,
+  stroke, the_map,
 }
 import ./random_input { pick }
 
@@ -19,7 +19,7 @@ test "a flung map slows evenly to rest" {
   expect is_close(reports[0].position, Point { x: 215.744, y: 0.0 })
   expect reports[0].total == Transform { offset: reports[0].position }
   expect reports[0].velocity == at(968, 0)
-  expect reports[31].position == at(450, 0) and reports[31].velocity == origin
+  expect reports[31].position == at(450, 0) and reports[31].velocity == still
   expect screen.arena.is_idle()
 }
 
@@ -35,7 +35,7 @@ test "a flick begins, and then coasts at no more than the top speed" {
   reports = screen.fling(coasting_drag("drag"), at(300, 400), 50ms)
   expect describe(reports) == ["50 drag began [1]", "50 drag moved [1]"]
   expect reports.map(report => (report.velocity, report.is_coasting, report.change.offset))
-    == [(at(6000, 8000), false, at(300, 400)), (at(2400, 3200), true, origin)]
+    == [(at(6000, 8000), false, at(300, 400)), (at(2400, 3200), true, at(0, 0))]
 
   last = screen.advance_reports(1h).last() else panic("it coasts")
   expect describe([last]) == ["2050 drag ended [1]"] and last.position == at(2700, 3600)
@@ -46,7 +46,7 @@ test "a finger that has stopped doesn't coast" {
   _ = screen.feed_reports(stroke([coasting_drag("drag")]))
   reports = screen.feed_reports([(300ms, :lift(1, at(200, 0)))])
   expect describe(reports) == ["300 drag ended [1]"] and screen.arena.is_idle()
-  expect reports[0].velocity == origin and not reports[0].is_coasting
+  expect reports[0].velocity == still and not reports[0].is_coasting
 }
 
 test "the least speed is enough to coast" {
@@ -100,7 +100,7 @@ test "a zoom about a still centre doesn't coast" {
   ]).last() else panic("it's a pinch")
 
   expect describe([last]) == ["120 map ended [2]"] and not last.is_coasting
-  expect (last.total.scale - 2.0).abs() < 1e-12 and last.velocity == origin
+  expect (last.total.scale - 2.0).abs() < 1e-12 and last.velocity == still
 }
 
 test "a pinch that ends with a finger down doesn't coast" {
@@ -198,7 +198,7 @@ test "a coast never speeds up or turns back, and rests in one place whatever the
     var previous = screen.feed_reports([(100ms, :lift(1, to))])[1]
     for report in screen.advance_reports(100ms + lasts * 10) {
       expect report.time == previous.time + interval and previous.phase == :moved
-      expect (report.phase == :ended) == (report.velocity == origin)
+      expect (report.phase == :ended) == (report.velocity == still)
       expect report.velocity.length() <= previous.velocity.length()
       for onward in [report.velocity, report.change.offset, report.position - previous.position] {
         expect onward.x * to.x >= 0.0 and onward.y * to.y >= 0.0

@@ -1,7 +1,7 @@
 // A scripted recogniser, and a short way to say what an arena reports.
 import gestures {
   Arena, Coasting, Contestant, Custom, Decision, Drag, Event, Hold, Pinch, Point, Recogniser, Reply,
-  Report, Tap, Time, Turn,
+  Report, Tap, Time, Turn, Velocity,
 }
 
 // The replies that a recogniser will give, in order. When they run out, it waits.
@@ -30,6 +30,7 @@ pub fn pair(decisions: [Decision]) -> Contestant<Text, Script> {
 }
 
 pub const origin = Point { x: 0.0, y: 0.0 }
+pub const still = Velocity { x: 0.0, y: 0.0 }
 
 pub fn at(x: Int, y: Int) -> Point { Point { x: F64(x), y: F64(y) } }
 

@@ -1,7 +1,7 @@
 // A flung drag that comes to rest on a notch.
 import gestures { Axis, Coasting, Contestant, Drag, Notches, Offset, Pinch, Point, Report, Spacing }
 import random
-import ./helpers { Screen, Script, at, describe, is_close, named, origin, stroke }
+import ./helpers { Screen, Script, at, describe, is_close, named, still, stroke }
 import ./random_input { pick }
 
 const rows = Coasting { notches: Notches { spacing: 40.0 } }
@@ -26,7 +26,7 @@ fn spin(contestant: Contestant<Text, Script>, to: Point) -> List<Report<Text, Sc
 // When a coast ended, in ms, and its total offset then.
 fn rest(reports: [Report<Text, Script>]) -> (Int, Point) {
   last = reports.last() else panic("it's a gesture")
-  expect last.phase == :ended and last.is_coasting and last.velocity == origin
+  expect last.phase == :ended and last.is_coasting and last.velocity == still
   (last.time.ms(), last.total.offset)
 }
 
@@ -63,7 +63,7 @@ test "only the velocity along the axis is cut down to the top speed, and sets of
 test "a lift that's too slow along the axis ends the drag where it is" {
   var screen = Screen {}
   last = screen.feed_reports([
-    (0ms, :press(1, origin, [wheel()])),
+    (0ms, :press(1, at(0, 0), [wheel()])),
     (100ms, :move(1, at(0, 100))),
     (200ms, :move(1, at(0, 100))),
     (300ms, :lift(1, at(100, 104))),
@@ -121,7 +121,7 @@ test "a nudge whose nearest notch is behind it ends where it lifts" {
   sign = each(1, -1)
   var screen = Screen {}
   reports = screen.feed_reports([
-    (0ms, :press(1, origin, [wheel(Coasting { notches: Notches { spacing } })])),
+    (0ms, :press(1, at(0, 0), [wheel(Coasting { notches: Notches { spacing } })])),
     (1ms * time, :lift(1, at(0, y * sign))),
   ])
 
@@ -138,7 +138,7 @@ test "a nudge whose nearest notch is behind it ends where it lifts" {
 test "a tie between a notch behind and one ahead coasts on" {
   var screen = Screen {}
   reports = screen.feed_reports([
-    (0ms, :press(1, origin, [wheel()])),
+    (0ms, :press(1, at(0, 0), [wheel()])),
     (100ms, :move(1, at(0, 30))),
     (200ms, :lift(1, at(0, 50))),
   ]) + screen.advance_reports(1h)
@@ -148,8 +148,10 @@ test "a tie between a notch behind and one ahead coasts on" {
 
 test "a gentle lift on a notch sets off, and goes nowhere" {
   var screen = Screen {}
-  reports = screen.feed_reports([(0ms, :press(1, origin, [wheel()])), (200ms, :lift(1, at(0, 40)))])
-    + screen.advance_reports(1h)
+  reports = screen.feed_reports([
+    (0ms, :press(1, at(0, 0), [wheel()])),
+    (200ms, :lift(1, at(0, 40))),
+  ]) + screen.advance_reports(1h)
   expect describe(reports) == ["200 wheel began [1]", "200 wheel moved [1]", "216 wheel ended [1]"]
   expect rest(reports) == (216, at(0, 40))
 }
@@ -171,7 +173,7 @@ test "a rounding error doesn't carry a coast off the notch that it set off on" {
 fn after_returning(notches: Notches, y: F64) -> Report<Text, Script> {
   var screen = Screen {}
   reports = screen.feed_reports([
-    (0ms, :press(1, origin, [wheel(Coasting { notches })])),
+    (0ms, :press(1, at(0, 0), [wheel(Coasting { notches })])),
     (100ms, :move(1, at(0, -30))),
     (400ms, :move(1, at(0, -6))),
     (500ms, :lift(1, Point { x: 0.0, y })),
@@ -182,12 +184,12 @@ fn after_returning(notches: Notches, y: F64) -> Report<Text, Script> {
 
 test "a lift on a notch stays there, on any row of a long wheel" {
   (time, offset) = rest([after_returning(Notches { spacing: 33.3, origin: -10656.0 }, 0.0)])
-  expect time == 516 and is_close(offset, origin)
+  expect time == 516 and is_close(offset, at(0, 0))
 
   spacing = each(33.3, 44.4, 100.0 / 3.0)
   for row in 0..=3000 {
     last = after_returning(Notches { spacing, origin: -F64(row) * spacing }, 0.0)
-    expect rest([last]).0 == 516 and is_close(last.total.offset, origin)
+    expect rest([last]).0 == 516 and is_close(last.total.offset, at(0, 0))
   }
 }
 
@@ -224,7 +226,7 @@ test "notches that are too fine to count leave a coast as it was, even on its wa
   sign = each(1, -1)
   var screen = Screen {}
   reports = screen.feed_reports([
-    (0ms, :press(1, origin, [wheel(Coasting { notches: Notches { spacing: 1e-307 } })])),
+    (0ms, :press(1, at(0, 0), [wheel(Coasting { notches: Notches { spacing: 1e-307 } })])),
     (100ms, :move(1, at(0, 1000 * sign))),
     (200ms, :lift(1, at(0, 900 * sign))),
   ]) + screen.advance_reports(1h)
@@ -284,7 +286,7 @@ test "a wheel never speeds up or turns back, and rests on one notch whatever the
 
     for report in screen.advance_reports(100ms + longest * 10) {
       expect report.time == previous.time + interval and previous.phase == :moved
-      expect (report.phase == :ended) == (report.velocity == origin)
+      expect (report.phase == :ended) == (report.velocity == still)
       expect 0.0 <= report.velocity.dot(onward) <= previous.velocity.dot(onward)
       expect report.velocity.dot(across) == 0.0
         and report.total.offset.dot(across) == to.dot(across)

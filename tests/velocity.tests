@@ -1,12 +1,12 @@
 // The velocity that reports and turns carry.
 import gestures { Arena, Reply, Time, Turn, Velocity }
 import ./helpers {
-  Screen, Script, at, describe, drag, named, origin, pair, pan_zoom, scripted, stroke,
+  Screen, Script, at, describe, drag, named, origin, pair, pan_zoom, scripted, still, stroke,
 }
 
 test "a steady stroke has a steady velocity, which fades once the finger rests" {
   (time, velocity) =
-    each((200ms, at(1000, 0)), (205ms, at(950, 0)), (250ms, at(500, 0)), (300ms, origin))
+    each((200ms, at(1000, 0)), (205ms, at(950, 0)), (250ms, at(500, 0)), (300ms, still))
   var screen = Screen {}
   moves = screen.feed_reports(stroke([drag]))
   expect moves.size == 20 and describe(moves)[0] == "10 drag began [1]"
@@ -30,7 +30,7 @@ test "a move at the time of the press is in the total, and not in the velocity" 
     (10ms, :move(1, at(51, 0))),
   ])
 
-  expect reports.map(report => report.velocity) == [origin, at(100, 0)]
+  expect reports.map(report => report.velocity) == [still, at(100, 0)]
   expect reports[1].total.offset == at(51, 0)
 }
 
@@ -54,7 +54,7 @@ test "fingers that move at one time share the time since the last event" {
     (200ms, :move(2, at(100, 40))),
   ])
 
-  expect reports.map(report => report.velocity) == [origin, at(0, 100), at(0, 200)]
+  expect reports.map(report => report.velocity) == [still, at(0, 100), at(0, 200)]
 }
 
 test "velocity counts from the last press that was taken before the gesture began" {
