@@ -1,5 +1,5 @@
 // The built-in recognisers, alone and against each other.
-import gestures { Contestant, Custom, Drag, Hold, Point, Time }
+import gestures { Contestant, Custom, Drag, Hold, Pinch, Point, Tap, Time, Transform }
 import ./helpers {
   Screen, Script, at, describe, double, drag, hold, named, origin, pair, pan_zoom, pinch, tap,
   the_map, triple,
@@ -162,6 +162,39 @@ test "a tap isn't lost when the next press turns into a drag" {
     == ["110 drag began [1]", "110 tap began [1]", "110 tap ended [1]"]
 }
 
+test "a tap isn't lost when the next press turns into a hold" {
+  contestants = [tap, double, hold]
+  var screen = Screen {}
+  reports = screen.feed_reports([
+    (0ms, :press(1, origin, contestants)),
+    (60ms, :lift(1, origin)),
+    (200ms, :press(1, origin, contestants)),
+    (900ms, :lift(1, origin)),
+  ])
+
+  expect describe(reports)
+    == ["700 hold began [1]", "700 tap began [1]", "700 tap ended [1]", "900 hold ended [1]"]
+  expect reports[1].touches[0].pressed_at == 0ms
+}
+
+test "a row of taps keeps the thresholds of its first press" {
+  strict = named("double", :tap(Tap { count: 2, slop: 0.0, max_separation: 5.0 }))
+  var screen = Screen {}
+  expect screen.tap_text(0ms, origin, [double]) == []
+  expect screen.feed_text(200ms, :press(1, at(30, 0), [strict])) == []
+  expect screen.feed_text(250ms, :lift(1, at(33, 0)))
+    == ["250 double began [1, 1]", "250 double ended [1, 1]"]
+}
+
+test "a reset drops a tap, unless it's already too late for a double tap" {
+  (time, expected) =
+    each<(Time, List<Text>)>((349ms, []), (350ms, ["350 tap began [1]", "350 tap ended [1]"]))
+  var screen = Screen {}
+  expect screen.tap_text(0ms, origin, [tap, double]) == []
+  expect screen.reset_text(time) == expected and screen.arena.is_idle()
+  expect screen.advance_text(1h) == []
+}
+
 test "a second finger makes a pinch, which lasts while two are down" {
   contestants = each([tap, hold, drag, pinch], [pinch, drag, hold, tap])
   var screen = Screen {}
@@ -172,6 +205,24 @@ test "a second finger makes a pinch, which lasts while two are down" {
   expect screen.feed_text(920ms, :lift(1, at(-20, 0))) == ["920 pinch moved [2, 3]"]
   expect screen.feed_text(930ms, :lift(2, at(90, 0))) == ["930 pinch ended [2, 3]"]
   expect screen.arena.is_idle()
+}
+
+test "a pinch with a minimum of three counts from its third finger, and ends when one lifts" {
+  three = [named("pinch", :pinch(Pinch { min_pointers: 3 }))]
+  var screen = Screen {}
+  reports = screen.feed_reports([
+    (0ms, :press(1, origin, three)),
+    (0ms, :press(2, at(30, 0), three)),
+    (10ms, :move(2, at(60, 0))),
+    (20ms, :press(3, at(120, 0), three)),
+    (120ms, :move(3, at(300, 0))),
+    (300ms, :lift(1, origin)),
+  ])
+
+  expect describe(reports)
+    == ["20 pinch began [1, 2, 3]", "120 pinch moved [1, 2, 3]", "300 pinch ended [1, 2, 3]"]
+  expect reports[0].position == at(60, 0) and reports[0].total.scale == 1.0
+  expect reports[1].total == Transform { scale: 3.0, offset: at(-60, 0) }
 }
 
 test "two fingers that spread just after a tap are a pinch, and not two drags" {

@@ -104,3 +104,11 @@ test "a refused event changes nothing" {
   expect screen.feed_text(20ms, :press(1, origin, [a, scripted("b", []), a])) fails :repeated_name
   expect screen.feed_text(10ms, :lift(1, origin)) == ["10 a ended [1]"]
 }
+
+test "a move of a pointer that isn't down reports nothing, but moves the clock on" {
+  var screen = Screen {}
+  a = scripted("a", [:claim])
+  expect screen.feed_text(100ms, :move(1, origin)) == []
+  expect screen.feed_text(99ms, :press(1, origin, [a])) fails :out_of_order
+  expect screen.feed_text(100ms, :press(1, origin, [a])) == ["100 a began [1]"]
+}

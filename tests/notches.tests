@@ -1,7 +1,7 @@
 // A flung drag that comes to rest on a notch.
 import gestures { Axis, Coasting, Contestant, Drag, Notches, Offset, Pinch, Point, Report, Spacing }
 import random
-import ./helpers { Screen, Script, at, describe, is_close, named, still, stroke }
+import ./helpers { Screen, Script, at, describe, hold, is_close, named, still, stroke }
 import ./random_input { pick }
 
 const rows = Coasting { notches: Notches { spacing: 40.0 } }
@@ -86,6 +86,48 @@ test "a catch stops a wheel between notches, and it keeps its own" {
   (time, offset) = rest(reports)
   expect time == 956 and is_close(offset, at(0, 640))
   expect is_close(reports[reports.size - 1].position, at(0, 845))
+}
+
+test "a caught wheel ends where it lifts if its nearest notch is behind it" {
+  var screen = Screen {}
+  _ = screen.fling(wheel(), at(0, 100))
+  _ = screen.feed_text(360ms, :press(2, at(0, 500), [wheel()]))
+  reports = screen.feed_reports([(560ms, :lift(2, at(0, 530)))])
+  expect describe(reports) == ["560 wheel ended [2]"] and not reports[0].is_coasting
+  expect is_close(reports[0].total.offset, at(0, 325)) and reports[0].velocity == at(0, 150)
+}
+
+test "a catch of one wheel ends a younger one between notches" {
+  var screen = Screen {}
+  flung = screen.feed_reports([
+    (0ms, :press(1, at(0, 0), [wheel()])),
+    (0ms, :press(2, at(200, 0), [wheel()])),
+    (100ms, :lift(1, at(0, 100))),
+    (100ms, :lift(2, at(200, 100))),
+  ]) + screen.advance_reports(360ms)
+
+  reports = screen.feed_reports([(360ms, :press(3, at(0, 0), [wheel()]))])
+  expect describe(reports) == ["360 wheel moved [3]", "360 wheel ended [2]"]
+  expect reports[0].gesture == flung[0].gesture
+  expect reports.all(report => is_close(report.total.offset, at(0, 295)))
+  expect is_close(reports[1].velocity, at(0, 500)) and reports[1].is_coasting
+}
+
+test "a wheel's deadline gets another finger's late lift refused, and that finger stays down" {
+  var screen = Screen {}
+  _ = screen.feed_reports([
+    (0ms, :press(1, at(0, 0), [wheel()])),
+    (0ms, :press(2, at(300, 0), [hold])),
+    (100ms, :lift(1, at(0, 100))),
+  ])
+
+  _ = screen.advance_reports(120ms)
+  expect screen.feed_text(115ms, :lift(2, at(300, 0))) fails :out_of_order
+
+  reports = screen.feed_reports([(600ms, :lift(2, at(300, 0)))]) + screen.advance_reports(1h)
+  expect describe(reports.filter(report => report.name == "hold"))
+    == ["500 hold began [2]", "600 hold ended [2]"]
+  expect rest(reports) == (628, at(0, 360))
 }
 
 test "an origin of minus the wheel's shift lines its rows up, as README.md says" {
