@@ -39,6 +39,8 @@ fn share_a_press(ours: [Touch], theirs: [Touch]) -> Bool {
   ours.any(touch => holds(theirs, touch.press))
 }
 
+fn fingers_down(touches: [Touch]) -> Size { touches.count(touch => touch.is_down) }
+
 // Where the press that this pointer is making now is in `touches`.
 fn Attempt.find_down(self, pointer: PointerId) -> Size? {
   @touches.find_where(touch => touch.is_down and touch.pointer == pointer)
@@ -61,7 +63,7 @@ fn Attempt.set_off(edit self, now: Time) -> Fling {
   claim identical(self, Attempt { ..old self, motion: @motion })
 
   settings = @recogniser.coasting() else return :not_flung
-  if @is_coasting() or @touches.any(touch => touch.is_down) { return :not_flung }
+  if @is_coasting() or fingers_down(@touches) > 0 { return :not_flung }
   @motion.coast = Coast.new(settings, @recogniser.axis(), @motion.velocity(now), @motion.total, now)
   if @is_coasting() { :coasts } else { :falls_short }
 }
@@ -78,26 +80,22 @@ fn Attempt.stop_coasting(edit self, now: Time) {
 }
 
 // Whether something is still to come that will give the attempt a turn.
-fn Attempt.expects_a_turn(self) -> Bool {
-  @deadline is not none or @touches.any(touch => touch.is_down)
-}
+fn Attempt.expects_a_turn(self) -> Bool { @deadline is not none or fingers_down(@touches) > 0 }
 
 // Deferred claims are in one strict order, so they can't wait for each other in a circle.
 fn Attempt.is_ahead_of(self, claimant: Attempt<Name, State>) -> Bool {
   if @stage == :over or not share_a_press(@touches, claimant.touches) { return false }
 
   // This saves counting the fingers of a long row, once for each tap that waits behind it.
-  theirs = claimant.fingers_down()
+  theirs = fingers_down(claimant.touches)
   if theirs == 0 and @touches.size > claimant.touches.size { return true }
 
   // Fingers that are down come first, so that taps which have lifted can't hold up a pinch.
-  ours = @fingers_down()
+  ours = fingers_down(@touches)
   if ours != theirs { return ours > theirs }
   if @touches.size != claimant.touches.size { return @touches.size > claimant.touches.size }
   @stage == :waiting or @id < claimant.id
 }
-
-fn Attempt.fingers_down(self) -> Size { @touches.count(touch => touch.is_down) }
 
 fn Attempt.add_touch(edit self, touch: Touch) {
   proved require not @follows(touch.pointer) and not @is_coasting()

@@ -37,8 +37,7 @@ fn Tap.reply(self, turn: Turn) -> Reply {
 
 // Whether a new press, the last of `touches`, carries on the row and isn't another finger's tap.
 fn Tap.is_next_in_row(self, touch: Touch, touches: [Touch]) -> Bool {
-  touches.count(each => each.is_down) == 1
-    and (touch.start - touches[0].start).length() <= @max_separation
+  fingers_down(touches) == 1 and (touch.start - touches[0].start).length() <= @max_separation
 }
 
 // Begins once a pointer has stayed in place for `delay`, and follows it until it lifts.
@@ -101,7 +100,7 @@ fn Pinch.reply(self, turn: Turn) -> Reply {
   has_enough = turn.touches.size >= @min_pointers
   has_left = turn.touches.any(touch => touch.travel().length() > @slop)
   is_pinching = turn.has_begun or (has_enough and has_left)
-  keeps_enough = turn.touches.count(touch => touch.is_down) >= @min_pointers
+  keeps_enough = fingers_down(turn.touches) >= @min_pointers
   if is_pinching and @coasting?.reply(turn, :both) is some(reply) { return reply }
 
   // One reply can't both claim and release, so a press whose lift begins the pinch is released on a

@@ -28,8 +28,7 @@ pub type Offset = F64 where it.is_finite()
 fn Coasting.reply(self, turn: Turn, axis: Axis) -> Reply? {
   speed = speed_of(@part_that_coasts(turn.velocity, axis))
   carries_on = match turn.cause {
-    :lifted(_) =>
-      turn.touches.all(touch => not touch.is_down) and speed.is_finite() and speed >= @least_speed
+    :lifted(_) => fingers_down(turn.touches) == 0 and speed.is_finite() and speed >= @least_speed
     :deadline => turn.velocity != still
     :pressed(_) | :moved(_) => false
   }
