@@ -142,6 +142,7 @@ fn Attempt.set_timer(edit self, timer: Timer, now: Time) {
   }
 }
 
+// Gives the recogniser a turn.
 fn Attempt.ask(
   edit self,
   time: Time,
@@ -155,9 +156,11 @@ fn Attempt.ask(
 
   claim identical(self, Attempt { ..old self, recogniser: @recogniser })
 
+  // A press that's being offered is shown with the others, though the attempt doesn't hold it yet.
+  touches: [Touch] = if cause is :pressed(touch) { @touches + [touch] } else { @touches }
   has_begun = @stage == :running
   velocity = @motion.velocity(time)
-  @recogniser.reply(Turn { time, cause, touches: @touches, has_begun, velocity }, step)
+  @recogniser.reply(Turn { time, cause, touches, has_begun, velocity }, step)
 }
 
 fn Attempt.report(edit self, phase: Phase, time: Time) -> Report<Name, State> {

@@ -192,12 +192,8 @@ fn Contest.offer(
     }
   }
 
-  edit attempt = @attempts[at]
-  has_begun = attempt.stage == :running
-  touches = attempt.touches + [touch]
-  velocity = attempt.motion.velocity(@now)
-  turn = Turn { time: @now, cause: :pressed(touch), touches, has_begun, velocity }
-  reply = attempt.recogniser.reply(turn, step)
+  has_begun = @attempts[at].stage == :running
+  reply = @attempts[at].ask(@now, :pressed(touch), step)
 
   entry: Entry = match reply.decision {
     :withdraw => :declined
