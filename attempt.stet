@@ -116,20 +116,22 @@ fn Attempt.remove_touch(edit self, press: PressId, now: Time) {
   @touches.retain(touch => touch.press != press)
 }
 
-fn Attempt.move_touch(
-  edit self,
-  place: Size,
-  position: Point,
-  stays_down: Bool,
-  now: Time,
-) -> Touch {
+fn Attempt.move_touch(edit self, place: Size, position: Point, now: Time) -> Touch {
   proved require place < @touches.size and @touches[place].is_down
 
   before = positions_down(@touches)
   @touches[place].position = position
   @motion.add(before, positions_down(@touches), now)
-  @touches[place].is_down = stays_down
-  if not stays_down { @motion.forget_spread() }
+  @touches[place]
+}
+
+// A lift counts as a move to where it happened.
+fn Attempt.lift_touch(edit self, place: Size, position: Point, now: Time) -> Touch {
+  proved require place < @touches.size and @touches[place].is_down
+
+  _ = @move_touch(place, position, now)
+  @touches[place].is_down = false
+  @motion.forget_spread()
   @touches[place]
 }
 

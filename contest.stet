@@ -230,26 +230,40 @@ fn Contest.join(edit self, at: Size, touch: Touch) {
   @attempts[at].add_touch(touch)
 }
 
-// Moves a pointer, and lifts it there unless it stays down.
 fn Contest.move(
   edit self,
   pointer: PointerId,
   position: Point,
-  stays_down: Bool,
   step: pure fn(edit State, Turn) -> Reply,
 ) {
-  claim stays_down or not @follows(pointer)
+  for at in 0..@attempts.size {
+    edit attempt = @attempts[at]
+    if attempt.stage == :over { continue }
+    place = attempt.find_down(pointer) else continue
+    touch = attempt.move_touch(place, position, @now)
+    reply = attempt.ask(@now, :moved(touch), step)
+    @apply(at, reply)
+  }
+}
+
+fn Contest.lift(
+  edit self,
+  pointer: PointerId,
+  position: Point,
+  step: pure fn(edit State, Turn) -> Reply,
+) {
+  claim not @follows(pointer)
 
   for at in 0..@attempts.size {
     invariant every done in 0..at {
-      stays_down or @attempts[done].stage == :over or not @attempts[done].follows(pointer)
+      @attempts[done].stage == :over or not @attempts[done].follows(pointer)
     }
 
     edit attempt = @attempts[at]
     if attempt.stage == :over { continue }
     place = attempt.find_down(pointer) else continue
-    touch = attempt.move_touch(place, position, stays_down, @now)
-    reply = attempt.ask(@now, if stays_down { :moved(touch) } else { :lifted(touch) }, step)
+    touch = attempt.lift_touch(place, position, @now)
+    reply = attempt.ask(@now, :lifted(touch), step)
     @apply(at, reply)
   }
 }

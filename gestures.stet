@@ -212,8 +212,8 @@ fn Arena.event_round(
   @contest.now = time
   match event {
     :press(pointer, position, contestants) => @contest.press(pointer, position, contestants, step)
-    :move(pointer, position) => @contest.move(pointer, position, true, step)
-    :lift(pointer, position) => @contest.move(pointer, position, false, step)
+    :move(pointer, position) => @contest.move(pointer, position, step)
+    :lift(pointer, position) => @contest.lift(pointer, position, step)
     :cancel(pointer) => @contest.cancel(pointer)
   }
 
