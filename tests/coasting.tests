@@ -171,6 +171,18 @@ test "a coast that would outlast the clock ends with it" {
   expect screen.arena.is_idle()
 }
 
+test "a lift at the very end of the clock's range doesn't coast" {
+  forever = Duration.from_ms(Int.max_value())
+  var screen = Screen {}
+  reports = screen.feed_reports([
+    (forever - 100ms, :press(1, origin, [each(coasting_drag("map"), coasting_pan_zoom)])),
+    (forever, :lift(1, at(100, 0))),
+  ])
+
+  expect reports.map(report => report.phase) == [:began, :ended] and screen.arena.is_idle()
+  expect reports.all(report => report.velocity == at(1000, 0) and not report.is_coasting)
+}
+
 test "the settings have to be positive and finite" {
   expect Rate.of(each(0.0, -1.0, F64.infinity(), F64.nan())) is none
 }

@@ -204,6 +204,14 @@ test "a coast that sets off on its nearest notch stays there" {
   expect rest(reports) == (116, at(0, 10))
 }
 
+test "a coast that sets off a rounding error short of its notch ends at its first deadline" {
+  // At this speed, it would take two seconds to cover that much.
+  notches = Notches { spacing: 40.0, origin: 0.001 }
+  crawl = Coasting { notches, top_speed: 0.001 }
+  (time, offset) = rest(spin(wheel(crawl), at(0, 4_000_000_000)))
+  expect time == 116 and is_close(offset, Point { x: 0.0, y: 4_000_000_000.001 }, 1e-5)
+}
+
 test "a rounding error doesn't carry a coast off the notch that it set off on" {
   fine = Coasting { notches: Notches { spacing: 13.7 }, slowing: 1e6 }
   to = Point { x: 0.0, y: F64(137 * each(1..=20) * each(1, -1)) / 10.0 }
