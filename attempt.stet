@@ -55,19 +55,6 @@ fn Attempt.has_room_for(self, touch: Touch) -> Bool {
 
 fn Attempt.is_coasting(self) -> Bool { @motion.coast is not none }
 
-// Whether a gesture was flung on this turn, and what came of that.
-type Fling = not_flung | coasts | falls_short
-
-// Starts a coast if a drag or a pinch has just outlived its last pointer, and has somewhere to go.
-fn Attempt.set_off(edit self, now: Time) -> Fling {
-  claim identical(self, Attempt { ..old self, motion: @motion })
-
-  settings = @recogniser.coasting() else return :not_flung
-  if @is_coasting() or fingers_down(@touches) > 0 { return :not_flung }
-  @motion.coast = Coast.new(settings, @recogniser.axis(), @motion.velocity(now), @motion.total, now)
-  if @is_coasting() { :coasts } else { :falls_short }
-}
-
 fn Attempt.is_catchable_by(self, contestants: [Contestant<Name, State>]) -> Bool {
   @stage == :running and @is_coasting() and contestants.any(contestant => contestant.name == @name)
 }
@@ -162,7 +149,7 @@ fn Attempt.ask(
   touches: [Touch] = if cause is :pressed(touch) { @touches + [touch] } else { @touches }
   has_begun = @stage == :running
   velocity = @motion.velocity(time)
-  @recogniser.reply(Turn { time, cause, touches, has_begun, velocity }, step)
+  @recogniser.reply(Turn { time, cause, touches, has_begun, velocity }, @is_coasting(), step)
 }
 
 fn Attempt.report(edit self, phase: Phase, time: Time) -> Report<Name, State> {

@@ -1,5 +1,5 @@
-// The recognisers that come with the package. Apart from coasting, they have no powers that a
-// custom one lacks.
+// The recognisers that come with the package. Apart from coasting, which is in coast.stet, they
+// have no powers that a custom one lacks.
 
 part of gestures
 
@@ -76,9 +76,11 @@ fn Axis.part_of(self, vector: Point) -> Point {
 }
 
 fn Drag.reply(self, turn: Turn) -> Reply {
-  has_left = turn.touches.any(touch => @axis.measure(touch.travel()) > @slop)
-  if (turn.has_begun or has_left) and @coasting?.reply(turn, @axis) is some(reply) { return reply }
-  Reply { decision: if has_left { :claim } else { :wait } }
+  Reply { decision: if @has_moved_enough(turn.touches) { :claim } else { :wait } }
+}
+
+fn Drag.has_moved_enough(self, touches: [Touch]) -> Bool {
+  touches.any(touch => @axis.measure(touch.travel()) > @slop)
 }
 
 // Follows any number of pointers, which may come and go, until fewer than `min_pointers` are down.
@@ -97,11 +99,8 @@ pub data Pinch {
 }
 
 fn Pinch.reply(self, turn: Turn) -> Reply {
-  has_enough = turn.touches.size >= @min_pointers
-  has_left = turn.touches.any(touch => touch.travel().length() > @slop)
-  is_pinching = turn.has_begun or (has_enough and has_left)
+  is_pinching = turn.has_begun or @has_moved_enough(turn.touches)
   keeps_enough = fingers_down(turn.touches) >= @min_pointers
-  if is_pinching and @coasting?.reply(turn, :both) is some(reply) { return reply }
 
   // One reply can't both claim and release, so a press whose lift begins the pinch is released on a
   // later turn.
@@ -109,8 +108,12 @@ fn Pinch.reply(self, turn: Turn) -> Reply {
     _ if is_pinching and not keeps_enough => :finish
     _ if is_pinching and not turn.has_begun => :claim
     some(lifted) => :release(lifted.press)
-    none => if has_enough and turn.touches.size >= 2 { :defer } else { :wait }
+    none => if turn.touches.size >= max(2, @min_pointers) { :defer } else { :wait }
   }
 
   Reply { decision }
+}
+
+fn Pinch.has_moved_enough(self, touches: [Touch]) -> Bool {
+  touches.size >= @min_pointers and touches.any(touch => touch.travel().length() > @slop)
 }

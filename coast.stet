@@ -1,8 +1,7 @@
 // How a drag or a pinch carries on after a fling.
 //
-// The recogniser decides whether to coast, and for how long, by keeping its timer going. The
-// gesture's motion works out where that takes it. If that would be backwards, to a notch, the
-// gesture ends instead.
+// `Attempt.coast_after_lift` decides whether it does. The `Coast` then works out where it goes, and
+// its recogniser keeps the timer going until it's at rest.
 
 part of gestures
 
@@ -24,20 +23,49 @@ pub data Notches { spacing: Spacing, origin: Offset = 0.0 }
 pub type Spacing = F64 where it > 0.0 and it.is_finite()
 pub type Offset = F64 where it.is_finite()
 
-// The reply that starts or continues a coast, if this turn of a gesture calls for one.
-fn Coasting.reply(self, turn: Turn, axis: Axis) -> Reply? {
-  speed = speed_of(@part_that_coasts(turn.velocity, axis))
-  carries_on = match turn.cause {
-    :lifted(_) => fingers_down(turn.touches) == 0 and speed.is_finite() and speed >= @least_speed
-    :deadline => turn.velocity != still
-    :pressed(_) | :moved(_) => false
+// The whole rule for whether a lift coasts. Returns the coast that the lift sets off, if any.
+fn Attempt.coast_after_lift(self, now: Time) -> Coast? {
+  claim if result is not none { @can_coast() }
+
+  // Where notches don't count, its first speed and the slowing that's set decide where it rests.
+  claim if result is some(coast)
+      and @recogniser.coasting() is some(coasting)
+      and not @recogniser.has_notches_that_count() {
+    coast.slows_freely(coasting)
   }
 
-  if carries_on { Reply { decision: :claim, timer: :start(@interval) } } else { none }
+  // No notch pulls it backwards.
+  claim if result is some(coast) { not (coast.distance_to_rest < 0.0) }
+
+  // It has to be a drag or a pinch that's set to coast, and that has begun or is begun by this
+  // lift.
+  has_begun = @stage == :running
+  (settings, axis) = match @recogniser {
+    :drag(drag) if has_begun or drag.has_moved_enough(@touches) => (try drag.coasting, drag.axis)
+    :pinch(pinch) if has_begun or pinch.has_moved_enough(@touches) =>
+      (try pinch.coasting, Axis.both)
+    else => return none
+  }
+
+  // This has to be its last finger, and the clock has to have room for a deadline.
+  if fingers_down(@touches) > 0 or now == latest_time { return none }
+
+  // Notches only count along one axis, and then the rest of the velocity doesn't.
+  notches = if axis == :both { none } else { settings.notches }
+  at_lift = @motion.velocity(now)
+  velocity = if notches is none { at_lift } else { axis.part_of(at_lift) }
+  speed = speed_of(velocity)
+  if not speed.is_finite() or speed < settings.least_speed { return none }
+
+  // Last, the notch that it would rest on mustn't be behind it.
+  free = Coast.new(settings, velocity, @motion.total, now)
+  if notches is some(counted) { counted.aim(free, axis) } else { free }
 }
 
-fn Coasting.part_that_coasts(self, velocity: Velocity, axis: Axis) -> Velocity {
-  if @notches is none { velocity } else { axis.part_of(velocity) }
+// What a recogniser replies while its gesture coasts.
+fn Coasting.reply(self, turn: Turn) -> Reply {
+  if turn.cause is :deadline and turn.velocity == still { return Reply { decision: :finish } }
+  Reply { decision: :claim, timer: :start(@interval) }
 }
 
 // Unlike `length`, this doesn't overflow or vanish on the way to an answer that fits.
@@ -55,32 +83,12 @@ type Coast {
   distance: F64 = 0.0,   // How far it had got when it was last reported.
 }
 
-// There's none if its notch is behind it, since a coast never turns back.
-fn Coast.new(
-  settings: Coasting,
-  axis: Axis,
-  at_lift: Velocity,
-  total: Transform,
-  now: Time,
-) -> Coast? {
-  // Where notches don't count, its first speed and the slowing that's set decide where it rests.
-  claim if settings.notches is none or axis == :both {
-    result is some(coast)
-      and coast.slowing == settings.slowing
-      and coast.cut_off is none
-      and identical(
-        coast.distance_to_rest,
-        coast.first_speed / settings.slowing * coast.first_speed / 2.0,
-      )
-  }
+fn Coast.new(settings: Coasting, velocity: Velocity, total: Transform, now: Time) -> Coast {
+  claim result.slows_freely(settings) and not (result.distance_to_rest < 0.0)
 
-  // No notch pulls it backwards.
-  claim if result is some(coast) { not (coast.distance_to_rest < 0.0) }
-
-  velocity = settings.part_that_coasts(at_lift, axis)
   speed = speed_of(velocity)
   first_speed = min(speed, settings.top_speed)
-  free = Coast {
+  Coast {
     started_at: now,
     total_at_start: total,
     direction: velocity.map(each => each / speed),
@@ -88,15 +96,16 @@ fn Coast.new(
     slowing: settings.slowing,
     distance_to_rest: first_speed / settings.slowing * first_speed / 2.0,
   }
+}
 
-  notches = settings.notches else return free
-  if axis == :both { return free }
-
+// The same coast, aimed at the notch nearest to where it would have rested. There's none if that's
+// behind it, since a coast never turns back.
+fn Notches.aim(self, free: Coast, axis: Axis) -> Coast? {
   // Measuring from a notch near 0 keeps a distant origin from costing precision.
-  notch = notches.origin % notches.spacing
-  start = axis.part_of(total.offset.map(each => each - notch)).dot(free.direction)
-  rounding = notches.rounding_error(start, free.distance_to_rest, first_speed)
-  distance = try distance_to_notch(start, free.distance_to_rest, notches.spacing, rounding)
+  notch = @origin % @spacing
+  start = axis.part_of(free.total_at_start.offset.map(each => each - notch)).dot(free.direction)
+  rounding = @rounding_error(start, free.distance_to_rest, free.first_speed)
+  distance = try distance_to_notch(start, free.distance_to_rest, @spacing, rounding)
 
   // If a float can't count the notches on the way, any place is within rounding of one.
   if distance.is_finite() { free.resting_after(max(0.0, distance), rounding) } else { free }

@@ -19,9 +19,9 @@ type Contest<Name: Owned + Copy + Equal, State: Owned + Copy> {
   claim gestures_have_no_rivals(@attempts, @press_count)
   claim are_between(@reports, @now, @now)
 
-  // `begin` and `release` leave it to their callers to end an attempt that has nothing left to wait
-  // for.
-  claim every method except [begin, release] {
+  // `begin`, `set_off` and `release` leave it to their callers to end an attempt that has nothing
+  // left to wait for.
+  claim every method except [begin, set_off, release] {
     if (old self).none_hangs() { @none_hangs() }
   }
 
@@ -254,6 +254,14 @@ fn Contest.lift(
 ) {
   claim not @follows(pointer)
 
+  // A coast only begins a gesture whose recogniser claims on that very turn.
+  claim before Contest<Name, State>.apply(contest, lifter, answer) {
+    if contest.attempts.get(lifter)?.stage == :running
+        and (old @attempts).get(lifter)?.stage != :running {
+      answer.decision == :claim
+    }
+  }
+
   for at in 0..@attempts.size {
     invariant every done in 0..at {
       @attempts[done].stage == :over or not @attempts[done].follows(pointer)
@@ -263,9 +271,20 @@ fn Contest.lift(
     if attempt.stage == :over { continue }
     place = attempt.find_down(pointer) else continue
     touch = attempt.lift_touch(place, position, @now)
-    reply = attempt.ask(@now, :lifted(touch), step)
+    if attempt.coast_after_lift(@now) is some(coast) { @set_off(at, coast) }
+    reply = @attempts[at].ask(@now, :lifted(touch), step)
     @apply(at, reply)
   }
+}
+
+// A flick's gesture begins first, so that its beginning isn't reported as coasting. The turn that
+// follows starts the coast's timer, and is reported as its first move.
+fn Contest.set_off(edit self, at: Size, coast: Coast) {
+  proved require at < @attempts.size and @attempts[at].stage != :over
+  proved require @attempts[at].can_coast()
+
+  @begin(at)
+  @attempts[at].motion.coast = coast
 }
 
 // Gives a turn to each attempt that has the earliest deadline.
@@ -278,7 +297,7 @@ fn Contest.fire(edit self, deadline: Time, step: pure fn(edit State, Turn) -> Re
   claim @now == deadline and @is_nothing_due(deadline)
 
   // A recogniser is told the time of its deadline, however late the tick was.
-  claim before Recogniser.reply(_, turn, _) { turn.cause is :deadline and turn.time == deadline }
+  claim before Recogniser.reply(_, turn, _, _) { turn.cause is :deadline and turn.time == deadline }
 
   // A coast that has come to rest ends at its deadline.
   claim every at, before in old @attempts {
@@ -479,13 +498,7 @@ fn Contest.apply(edit self, at: Size, reply: Reply) {
 
   // A deferred claim needs no more turns, since it's only waiting for its rivals.
   if @attempts[at].stage != :deferred and not @attempts[at].expects_a_turn() { @stop(at, :ended) }
-  if @attempts[at].stage != :running { return }
-
-  // A flick can begin a gesture and set it coasting on one turn, and each has its own report.
-  fling = @attempts[at].set_off(@now)
-  if fling == :falls_short {
-    @stop(at, :ended)
-  } else if had_begun or fling == :coasts {
+  if had_begun and @attempts[at].stage == :running {
     @reports.push(@attempts[at].report(:moved, @now))
   }
 }

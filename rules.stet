@@ -128,6 +128,10 @@ spec fn Attempt.is_in_reach_of(self, contestants: [Contestant<Name, State>]) -> 
     and any contestant in contestants { contestant.name == @name }
 }
 
+spec fn Attempt.can_coast(self) -> Bool {
+  @recogniser.coasting() is not none and every touch in @touches { not touch.is_down }
+}
+
 spec fn Attempt.is_at_rest(self, time: Time) -> Bool {
   @motion.coast is some(coast) and coast.speed(time) == 0.0
 }
@@ -342,6 +346,17 @@ spec fn have_distinct_names<Name: Owned + Copy + Equal, State: Owned + Copy>(
   every at in 0..contestants.size {
     every earlier in 0..at { contestants[earlier].name != contestants[at].name }
   }
+}
+
+spec fn Recogniser.has_notches_that_count(self) -> Bool {
+  self is :drag(drag) and drag.axis != :both and drag.coasting?.notches is not none
+}
+
+// Whether a coast slows at the rate that's set, all the way to rest.
+spec fn Coast.slows_freely(self, settings: Coasting) -> Bool {
+  @slowing == settings.slowing
+    and @cut_off is none
+    and identical(@distance_to_rest, @first_speed / settings.slowing * @first_speed / 2.0)
 }
 
 // Whether a place that's this far past one notch is on a notch too, to within rounding.

@@ -70,7 +70,13 @@ pub type Timer = keep | start(Delay) | stop
 // begun, that ends it.
 pub data Reply { decision: Decision, timer: Timer = :keep }
 
-fn Recogniser.reply(edit self, turn: Turn, step: pure fn(edit State, Turn) -> Reply) -> Reply {
+fn Recogniser.reply(
+  edit self,
+  turn: Turn,
+  is_coasting: Bool,
+  step: pure fn(edit State, Turn) -> Reply,
+) -> Reply {
+  if is_coasting and @coasting() is some(coasting) { return coasting.reply(turn) }
   match edit self {
     :tap(tap) => tap.reply(turn)
     :hold(hold) => hold.reply(turn)
@@ -90,10 +96,6 @@ fn Recogniser.coasting(self) -> Coasting? {
     :pinch(pinch) => pinch.coasting
     :tap(_) | :hold(_) | :custom(_) => none
   }
-}
-
-fn Recogniser.axis(self) -> Axis {
-  if self is :drag(drag) { drag.axis } else { :both }
 }
 
 fn Recogniser.max_presses(self) -> PressCount {
