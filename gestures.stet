@@ -5,7 +5,7 @@
 
 pub module
 
-part turns, built_in, attempt, contest, motion, velocity, coast, rules
+part turns, built_in, attempt, contest, motion, velocity, coast, notches, rules
 
 import vectors { Vec2 }
 
