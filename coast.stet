@@ -92,15 +92,15 @@ fn Coast.new(settings: Coasting, velocity: Velocity, total: Transform, now: Time
 }
 
 // The same coast, slowing at whatever rate brings it to rest after this distance.
-fn Coast.resting_after(self, distance: F64, rounding: F64) -> Coast {
+fn Coast.resting_after(self, distance: F64, near_enough: F64) -> Coast {
   rate = @first_speed / distance * @first_speed / 2.0
 
   // The rate needn't fit in a float. It's infinite for a coast that sets off on its own notch.
   slowing = rate.clamp(F64.smallest_normal(), F64.max_value())
 
-  // It stops as soon as it would have for a notch that's a rounding error nearer, since a trace of
-  // speed at a deadline would cost it another interval.
-  cut_off = max(0.0, distance - rounding) / @first_speed * 2.0 * micros_per_second
+  // It stops as soon as it would have for `near_enough`, since a trace of speed at a deadline would
+  // cost it another interval.
+  cut_off = near_enough / @first_speed * 2.0 * micros_per_second
   Coast { ..self, slowing, distance_to_rest: distance, cut_off }
 }
 
