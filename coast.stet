@@ -64,16 +64,18 @@ fn Coasting.reply(self, turn: Turn) -> Reply {
 // Unlike `length`, this doesn't overflow or vanish on the way to an answer that fits.
 fn speed_of(velocity: Velocity) -> F64 { velocity.x.hypot(velocity.y) }
 
+type Speed = F64 where it >= 0.0
+
 // Each position is worked out from the start, so that rounding errors don't build up by the report.
 type Coast {
   started_at: Time,
   total_at_start: Transform,
   direction: Point,  // Of length 1.
   first_speed: F64,
+  last_speed: Speed = 0.0,  // It's at rest once it has slowed to less than this.
   slowing: Rate,
   distance_to_rest: F64,
-  cut_off: F64? = none,  // It's at rest once more than this many microseconds have passed.
-  distance: F64 = 0.0,   // How far it had got when it was last reported.
+  distance: F64 = 0.0,  // How far it had got when it was last reported.
 }
 
 fn Coast.new(settings: Coasting, velocity: Velocity, total: Transform, now: Time) -> Coast {
@@ -91,23 +93,34 @@ fn Coast.new(settings: Coasting, velocity: Velocity, total: Transform, now: Time
   }
 }
 
-// The same coast, slowing at whatever rate brings it to rest after this distance.
+// The same coast, slowing at whatever rate brings it to rest after `distance`. It only takes as
+// long as `near_enough` would, since a trace of speed at a deadline would cost it another interval.
 fn Coast.resting_after(self, distance: F64, near_enough: F64) -> Coast {
-  rate = @first_speed / distance * @first_speed / 2.0
+  // The rate needn't fit in a float. It's infinite for a coast that's near enough already.
+  rate = if near_enough > 0.0 {
+    @first_speed / distance * @first_speed / 2.0
+  } else {
+    F64.infinity()
+  }
 
-  // The rate needn't fit in a float. It's infinite for a coast that sets off on its own notch.
   slowing = rate.clamp(F64.smallest_normal(), F64.max_value())
+  aimed = Coast { ..self, slowing, distance_to_rest: distance }
 
-  // It stops as soon as it would have for `near_enough`, since a trace of speed at a deadline would
-  // cost it another interval.
-  cut_off = near_enough / @first_speed * 2.0 * micros_per_second
-  Coast { ..self, slowing, distance_to_rest: distance, cut_off }
+  // The clock counts whole microseconds, so its last speed is the one at the last of those.
+  seconds = near_enough / @first_speed * 2.0
+  Coast { ..aimed, last_speed: max(0.0, aimed.slowed_for((seconds * micros_per_second).floor())) }
 }
 
+// What slowing for this many microseconds leaves of its first speed, which may be less than
+// nothing.
+fn Coast.slowed_for(self, micros: F64) -> F64 {
+  @first_speed - @slowing * micros / micros_per_second
+}
+
+// This is 0 once it's at rest.
 fn Coast.speed(self, now: Time) -> F64 {
-  elapsed = micros_between(@started_at, now)
-  if @cut_off is some(cut_off) and elapsed > cut_off { return 0.0 }
-  max(0.0, @first_speed - @slowing * elapsed / micros_per_second)
+  speed = @slowed_for(micros_between(@started_at, now))
+  if speed >= @last_speed { speed } else { 0.0 }
 }
 
 fn Coast.velocity(self, now: Time) -> Velocity {

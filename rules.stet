@@ -355,7 +355,7 @@ spec fn Recogniser.has_notches_that_count(self) -> Bool {
 // Whether a coast slows at the rate that's set, all the way to rest.
 spec fn Coast.slows_freely(self, settings: Coasting) -> Bool {
   @slowing == settings.slowing
-    and @cut_off is none
+    and @last_speed == 0.0
     and identical(@distance_to_rest, @first_speed / settings.slowing * @first_speed / 2.0)
 }
 
