@@ -29,7 +29,7 @@ test "the map follows the fingers, coasts and is caught" {
   ]
 }
 
-type Recording = List<(Time, Event<Action>)>
+type Recording = List<(Time, PointerEvent)>
 
 // What a fresh viewer prints for some events, by the time that it's idle.
 fn printed(recording: Recording) -> List<Text> {
@@ -47,13 +47,13 @@ fn lines_of(stdout: FakeStdout) -> List<Text> {
 }
 
 fn tap(landed: Time, lifted: Time, position: Point) -> Recording {
-  [(landed, :press(1, position, contestants)), (lifted, :lift(1, position))]
+  [(landed, :press(1, position)), (lifted, :lift(1, position))]
 }
 
 test "a pan before a tap is reported doesn't change what it selects" {
   (x, reported) = each((50, 300), (300, 360))
   pan: Recording = [
-    (200ms, :press(1, at(x, 50), contestants)),
+    (200ms, :press(1, at(x, 50))),
     (300ms, :move(1, at(x + 100, 50))),
     (500ms, :lift(1, at(x + 100, 50))),
   ]
@@ -106,7 +106,7 @@ test "each tap selects what was under the finger as it lifted" (seed: Int) {
         places[press] = (end - viewer.view.offset).scale(1.0 / viewer.view.scale)
       } else {
         start = at(100 * rng.below(4), 100 * pointer)
-        viewer.on_pointer(time, :press(pointer, start, contestants))
+        viewer.on_pointer(time, :press(pointer, start))
         verdicts.append(referee.feed(now, :press(pointer, start, rivals), no_custom))
         down[pointer] = (places.size, start)
         places.push(start)
