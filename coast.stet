@@ -123,6 +123,24 @@ fn Coast.speed(self, now: Time) -> F64 {
   if speed >= @last_speed { speed } else { 0.0 }
 }
 
+pub proof fn Coast.never_speeds_up(self, earlier: Time, later: Time) {
+  require @started_at <= earlier <= later, @first_speed.is_finite()
+  claim 0.0 <= @speed(later) <= @speed(earlier)
+
+  spec sooner = micros_between(@started_at, earlier)
+  spec longer = micros_between(@started_at, later)
+  prove 0.0 <= sooner <= longer
+  prove 0.0 <= @slowing * sooner <= @slowing * longer
+  prove 0.0 <= @slowing * sooner / micros_per_second <= @slowing * longer / micros_per_second
+}
+
+// The margin is for rounding errors, which the prover only follows for numbers in a range.
+pub proof fn Coast.comes_to_rest(self, time: Time) {
+  require 1e-30 <= @first_speed <= 1e30, 1e-30 <= @slowing <= 1e30
+  require F64(time.micros() - @started_at.micros()) >= 1.000001e6 * @first_speed / @slowing
+  claim @speed(time) == 0.0
+}
+
 fn Coast.velocity(self, now: Time) -> Velocity {
   speed = @speed(now)
   if speed > 0.0 { @direction.scale(speed) } else { still }

@@ -5,7 +5,7 @@
 
 pub module
 
-part turns, built_in, attempt, contest, motion, velocity, coast, notches, rules
+part turns, built_in, attempt, contest, motion, velocity, coast, notches, rules, lemmas
 
 import vectors { Vec2 }
 
@@ -237,6 +237,19 @@ fn Arena.deadline_round(
 
   @contest.fire(deadline, step)
   @contest.close_round()
+}
+
+// Only proofs call this. It's ordinary code because a spec function can't run a round.
+internal fn Arena.after_next_deadline(
+  self,
+  step: pure fn(edit State, Turn) -> Reply,
+) -> Arena<Name, State>? {
+  claim (result is none) == (@next_deadline() is none)
+  claim if result is some(next) { @next_deadline() == next.now() }
+
+  var next = copy self
+  _ = next.deadline_round(try @next_deadline(), step)
+  next
 }
 
 fn Arena.reset_round(edit self, time: Time) -> List<Report<Name, State>> {

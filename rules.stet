@@ -1,6 +1,11 @@
-// The terms in which the arena's rules are stated. None of this is compiled.
+// The terms in which the claims are stated, by subject. None of this is compiled.
+//
+// The claims themselves are on the types and functions that they're about. Those about several
+// calls are in proved.stet.
 
 part of gestures
+
+// --- Beginning and ending ---
 
 // Where a gesture stands after some reports. It's broken if they came in an order that's not
 // allowed, and then it stays so.
@@ -46,6 +51,19 @@ spec fn lives_match<Name: Owned + Copy + Equal, State: Owned + Copy>(
     }
 }
 
+spec fn mentions<Name: Owned + Copy + Equal, State: Owned + Copy>(
+  reports: [Report<Name, State>],
+  gesture: GestureId,
+) -> Bool {
+  any report in reports { report.gesture == gesture }
+}
+
+spec fn Contest.is_between_rounds(self) -> Bool {
+  @reports.size == 0 and every attempt in @attempts { attempt.stage != :over }
+}
+
+// --- Winning presses ---
+
 // Whether one of the reports says that this press is this gesture's.
 pub spec fn has_won<Name: Owned + Copy + Equal, State: Owned + Copy>(
   reports: [Report<Name, State>],
@@ -65,13 +83,6 @@ pub spec fn no_press_has_two_winners<Name: Owned + Copy + Equal, State: Owned + 
       }
     }
   }
-}
-
-spec fn mentions<Name: Owned + Copy + Equal, State: Owned + Copy>(
-  reports: [Report<Name, State>],
-  gesture: GestureId,
-) -> Bool {
-  any report in reports { report.gesture == gesture }
 }
 
 // All that a rival's turn can do to an attempt. It can do nothing to a gesture.
@@ -121,24 +132,7 @@ spec fn Contest.is_unwon(self, press: PressId) -> Bool {
     and every attempt in @attempts { attempt.stage != :running or not attempt.contests(press) }
 }
 
-// Whether this is a coasting gesture whose name a press lists.
-spec fn Attempt.is_in_reach_of(self, contestants: [Contestant<Name, State>]) -> Bool {
-  @stage == :running
-    and @motion.coast is not none
-    and any contestant in contestants { contestant.name == @name }
-}
-
-spec fn Attempt.can_coast(self) -> Bool {
-  @recogniser.coasting() is not none and every touch in @touches { not touch.is_down }
-}
-
-spec fn Attempt.is_at_rest(self, time: Time) -> Bool {
-  @motion.coast is some(coast) and coast.speed(time) == 0.0
-}
-
-spec fn Contest.is_between_rounds(self) -> Bool {
-  @reports.size == 0 and every attempt in @attempts { attempt.stage != :over }
-}
+// --- Following pointers ---
 
 // Whether an attempt or a gesture is waiting for this pointer to lift.
 pub spec fn Arena.follows(self, pointer: PointerId) -> Bool { @contest.follows(pointer) }
@@ -161,6 +155,8 @@ spec fn Attempt.hangs(self) -> Bool {
 spec fn Contest.none_hangs(self) -> Bool {
   every attempt in @attempts { not attempt.hangs() }
 }
+
+// --- Deferred claims ---
 
 // Whether this attempt would be ahead of a deferred claim, if they were rivals.
 spec fn Attempt.outranks(self, claimant: Attempt<Name, State>) -> Bool {
@@ -190,6 +186,8 @@ spec fn Contest.is_settled(self) -> Bool {
     if attempt.stage == :deferred { is_held_up(attempt, @attempts) }
   }
 }
+
+// --- Time and deadlines ---
 
 pub spec fn are_between<Name: Owned + Copy + Equal, State: Owned + Copy>(
   reports: [Report<Name, State>],
@@ -244,62 +242,6 @@ spec fn Contest.is_nothing_due(self, time: Time) -> Bool {
   }
 }
 
-internal proof fn nothing_is_left_open<Name: Owned + Copy + Equal, State: Owned + Copy>(
-  arena: Arena<Name, State>,
-) {
-  require arena.next_deadline() is none, every pointer: PointerId { not arena.follows(pointer) }
-  claim arena.is_idle() and every gesture: GestureId { life(arena.history(), gesture) != :open }
-
-  spec attempts = arena.contest.attempts
-  prove every attempt in attempts {
-    every touch in attempt.touches {
-      if touch.is_down { arena.follows(touch.pointer) }
-    }
-  }
-
-  // Only deferred claims could be left, and the foremost of them would have been granted.
-  prove every attempt in attempts { attempt.stage == :deferred }
-  if attempts.size > 0 { prove not is_held_up(attempts[foremost(attempts)], attempts) }
-}
-
-// Deferred claims can't wait for each other in a circle, since one of them is outranked by none.
-spec fn foremost<Name: Owned + Copy + Equal, State: Owned + Copy>(
-  attempts: [Attempt<Name, State>],
-) -> Int {
-  require attempts.size > 0
-  claim 0 <= result < attempts.size
-  claim every attempt in attempts {
-    attempt.stage == :waiting or not attempt.outranks(attempts[result])
-  }
-
-  last = attempts.size - 1
-  if last == 0 { return 0 }
-  best = foremost(attempts[..last])
-  if attempts[last].stage != :waiting and attempts[last].outranks(attempts[best]) {
-    last
-  } else {
-    best
-  }
-}
-
-proof fn fewer_are_deferred<Name: Owned + Copy + Equal, State: Owned + Copy>(
-  before: [Attempt<Name, State>],
-  after: [Attempt<Name, State>],
-  at: Int,
-) {
-  require after.size == before.size, 0 <= at < before.size
-  require before[at].stage == :deferred, after[at].stage != :deferred
-  require every other, attempt in after {
-    if attempt.stage == :deferred { before[other].stage == :deferred }
-  }
-
-  claim after.count(attempt => attempt.stage == :deferred)
-    < before.count(attempt => attempt.stage == :deferred)
-
-  spec last = before.size - 1
-  if at < last { fewer_are_deferred(before[..last], after[..last], at) }
-}
-
 // The arena after one round for each deadline up to `time`.
 pub spec fn Arena.advanced(
   self,
@@ -317,18 +259,7 @@ pub spec fn Arena.advanced(
   }
 }
 
-// Only proofs call this. It's ordinary code because a spec function can't run a round.
-internal fn Arena.after_next_deadline(
-  self,
-  step: pure fn(edit State, Turn) -> Reply,
-) -> Arena<Name, State>? {
-  claim (result is none) == (@next_deadline() is none)
-  claim if result is some(next) { @next_deadline() == next.now() }
-
-  var next = copy self
-  _ = next.deadline_round(try @next_deadline(), step)
-  next
-}
+// --- Refusing events ---
 
 pub spec fn is_well_formed<Name: Owned + Copy + Equal, State: Owned + Copy>(
   event: Event<Name, State>,
@@ -348,8 +279,14 @@ spec fn have_distinct_names<Name: Owned + Copy + Equal, State: Owned + Copy>(
   }
 }
 
-spec fn Recogniser.has_notches_that_count(self) -> Bool {
-  self is :drag(drag) and drag.axis != :both and drag.coasting?.notches is not none
+// --- Coasting and catching ---
+
+spec fn Attempt.can_coast(self) -> Bool {
+  @recogniser.coasting() is not none and every touch in @touches { not touch.is_down }
+}
+
+spec fn Attempt.is_at_rest(self, time: Time) -> Bool {
+  @motion.coast is some(coast) and coast.speed(time) == 0.0
 }
 
 // Whether a coast slows at the rate that's set, all the way to rest.
@@ -357,6 +294,19 @@ spec fn Coast.slows_freely(self, settings: Coasting) -> Bool {
   @slowing == settings.slowing
     and @last_speed == 0.0
     and identical(@distance_to_rest, @first_speed / settings.slowing * @first_speed / 2.0)
+}
+
+// Whether this is a coasting gesture whose name a press lists.
+spec fn Attempt.is_in_reach_of(self, contestants: [Contestant<Name, State>]) -> Bool {
+  @stage == :running
+    and @motion.coast is not none
+    and any contestant in contestants { contestant.name == @name }
+}
+
+// --- Notches ---
+
+spec fn Recogniser.has_notches_that_count(self) -> Bool {
+  self is :drag(drag) and drag.axis != :both and drag.coasting?.notches is not none
 }
 
 // Whether a place that's this far past one notch is on a notch too, to within rounding.
@@ -371,22 +321,4 @@ spec fn is_on_a_notch(past: F64, spacing: Spacing) -> Bool {
 spec fn is_nearest_notch(distance: F64, start: F64, free_distance: F64, spacing: Spacing) -> Bool {
   is_on_a_notch(start + distance, spacing)
     and (distance - free_distance).abs() <= spacing / 2.0 + 1e-5
-}
-
-pub proof fn Coast.never_speeds_up(self, earlier: Time, later: Time) {
-  require @started_at <= earlier <= later, @first_speed.is_finite()
-  claim 0.0 <= @speed(later) <= @speed(earlier)
-
-  spec sooner = micros_between(@started_at, earlier)
-  spec longer = micros_between(@started_at, later)
-  prove 0.0 <= sooner <= longer
-  prove 0.0 <= @slowing * sooner <= @slowing * longer
-  prove 0.0 <= @slowing * sooner / micros_per_second <= @slowing * longer / micros_per_second
-}
-
-// The margin is for rounding errors, which the prover only follows for numbers in a range.
-pub proof fn Coast.comes_to_rest(self, time: Time) {
-  require 1e-30 <= @first_speed <= 1e30, 1e-30 <= @slowing <= 1e30
-  require F64(time.micros() - @started_at.micros()) >= 1.000001e6 * @first_speed / @slowing
-  claim @speed(time) == 0.0
 }
