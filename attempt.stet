@@ -56,6 +56,8 @@ fn Attempt.has_room_for(self, touch: Touch) -> Bool {
 fn Attempt.is_coasting(self) -> Bool { @motion.coast is not none }
 
 fn Attempt.is_catchable_by(self, contestants: [Contestant<Name, State>]) -> Bool {
+  claim result == @is_in_reach_of(contestants)
+
   @stage == :running and @is_coasting() and contestants.any(contestant => contestant.name == @name)
 }
 

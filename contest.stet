@@ -13,9 +13,9 @@ type Contest<Name: Owned + Copy + Equal, State: Owned + Copy> {
   attempt_count: Int = 0,
   returned: ProofOnly<List<Report<Name, State>>> = proof_only([]),  // Those of earlier rounds.
 }
-  claim lives_match(@returned + @reports, @attempts, @attempt_count)
-  claim no_press_has_two_winners(@returned + @reports)
-  claim winners_match(@returned + @reports, @attempts, @press_count)
+  claim lives_match(@all_reports(), @attempts, @attempt_count)
+  claim no_press_has_two_winners(@all_reports())
+  claim winners_match(@all_reports(), @attempts, @press_count)
   claim gestures_have_no_rivals(@attempts, @press_count)
   claim are_between(@reports, @now, @now)
 
@@ -48,9 +48,7 @@ fn Contest.press(
   contestants: [Contestant<Name, State>],
   step: pure fn(edit State, Turn) -> Reply,
 ) {
-  claim every other: PointerId {
-    if @follows(other) { other == pointer or (old self).follows(other) }
-  }
+  claim @newly_follows_only(pointer, old self)
 
   // The oldest coast that the press lists wins it and stops, the others end, and no attempt starts.
   claim every at, before in old @attempts {
@@ -58,7 +56,7 @@ fn Contest.press(
       if any older in (old @attempts)[..at] { older.is_in_reach_of(contestants) } {
         @attempts[at].stage == :over
       } else {
-        has_won(@returned + @reports, before.id, PressId(old @press_count))
+        has_won(@all_reports(), before.id, PressId(old @press_count))
           and @attempts[at].stage == :running
           and not @attempts[at].is_coasting()
       }
@@ -93,16 +91,14 @@ fn Contest.press(
 fn Contest.catch_coast(edit self, at: Size, touch: Touch) {
   proved require at < @attempts.size and @attempts[at].stage == :running
   proved require @is_unwon(touch.press) and touch.is_down
-  claim has_won(@returned + @reports, (old @attempts)[at].id, touch.press)
+  claim has_won(@all_reports(), (old @attempts)[at].id, touch.press)
   claim @attempts.size == old @attempts.size
   claim @attempts[at].stage == :running and not @attempts[at].is_coasting()
   claim every other, before in old @attempts {
     other == at or @attempts[other].is_unchanged_or_beaten(before)
   }
 
-  claim every other: PointerId {
-    if @follows(other) { other == touch.pointer or (old self).follows(other) }
-  }
+  claim @newly_follows_only(touch.pointer, old self)
 
   @attempts[at].stop_coasting(@now)
   @join(at, touch)
@@ -122,8 +118,8 @@ fn Contest.end_coasts(edit self, contestants: [Contestant<Name, State>]) {
 
   claim every gesture: GestureId {
     every press: PressId {
-      if has_won(old @returned + old @reports, gesture, press) {
-        has_won(@returned + @reports, gesture, press)
+      if has_won((old self).all_reports(), gesture, press) {
+        has_won(@all_reports(), gesture, press)
       }
     }
   }
@@ -142,9 +138,7 @@ fn Contest.enter(
 ) -> Entry {
   proved require @is_unwon(touch.press)
   claim result == :won or @is_unwon(touch.press)
-  claim every other: PointerId {
-    if @follows(other) { other == touch.pointer or (old self).follows(other) }
-  }
+  claim @newly_follows_only(touch.pointer, old self)
 
   for at in 0..@attempts.size {
     if @attempts[at].name != contestant.name or not @attempts[at].has_room_for(touch) { continue }
@@ -172,9 +166,7 @@ fn Contest.offer(
   proved require @is_unwon(touch.press) and not @attempts[at].follows(touch.pointer)
   proved require not @attempts[at].is_coasting()
   claim result == :won or @is_unwon(touch.press)
-  claim every other: PointerId {
-    if @follows(other) { other == touch.pointer or (old self).follows(other) }
-  }
+  claim @newly_follows_only(touch.pointer, old self)
 
   claim @attempts.size == old @attempts.size
 
@@ -212,9 +204,7 @@ fn Contest.join(edit self, at: Size, touch: Touch) {
   proved require at < @attempts.size and @attempts[at].stage != :over
   proved require @is_unwon(touch.press) and not @attempts[at].follows(touch.pointer)
   proved require not @attempts[at].is_coasting()
-  claim every other: PointerId {
-    if @follows(other) { other == touch.pointer or (old self).follows(other) }
-  }
+  claim @newly_follows_only(touch.pointer, old self)
 
   // A gesture's rivals for the press are out altogether, and nobody else is affected.
   claim @attempts.size == old @attempts.size
@@ -404,7 +394,7 @@ fn Contest.close_round(edit self) -> List<Report<Name, State>> {
   }
 
   @attempts.retain(attempt => attempt.stage != :over)
-  @returned = proof_only(@returned + @reports)
+  @returned = proof_only(@all_reports())
   replace(edit @reports, [])
 }
 
@@ -478,7 +468,7 @@ fn Contest.apply(edit self, at: Size, reply: Reply) {
   // A claim is never refused, or granted in part.
   claim if reply.decision is :claim | :finish {
     every touch in (old @attempts)[at].touches {
-      has_won(@returned + @reports, (old @attempts)[at].id, touch.press)
+      has_won(@all_reports(), (old @attempts)[at].id, touch.press)
     }
   }
 
@@ -534,7 +524,7 @@ fn Contest.begin(edit self, at: Size) {
   // It wins every press, a rival for any of them is out altogether, and nobody else is affected.
   claim if (old @attempts)[at].stage != :running {
     every touch in (old @attempts)[at].touches {
-      has_won(@returned + @reports, (old @attempts)[at].id, touch.press)
+      has_won(@all_reports(), (old @attempts)[at].id, touch.press)
     }
   }
 

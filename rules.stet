@@ -28,6 +28,9 @@ pub spec fn life<Name: Owned + Copy + Equal, State: Owned + Copy>(
 // Every report that the arena has returned, in order.
 pub spec fn Arena.history(self) -> [Report<Name, State>] { @contest.returned }
 
+// Every report so far, including those of the round that's under way.
+spec fn Contest.all_reports(self) -> [Report<Name, State>] { @returned + @reports }
+
 // The gestures that the reports leave open are exactly the attempts that are running.
 spec fn lives_match<Name: Owned + Copy + Equal, State: Owned + Copy>(
   history: [Report<Name, State>],
@@ -128,7 +131,7 @@ spec fn gestures_have_no_rivals<Name: Owned + Copy + Equal, State: Owned + Copy>
 
 spec fn Contest.is_unwon(self, press: PressId) -> Bool {
   Int(press) < @press_count
-    and (every gesture: GestureId { not has_won(@returned + @reports, gesture, press) })
+    and (every gesture: GestureId { not has_won(@all_reports(), gesture, press) })
     and every attempt in @attempts { attempt.stage != :running or not attempt.contests(press) }
 }
 
@@ -145,6 +148,13 @@ spec fn Attempt.follows(self, pointer: PointerId) -> Bool {
   any touch in @touches { touch.is_down and touch.pointer == pointer }
 }
 
+// No pointer but this one is followed now that wasn't before.
+spec fn Contest.newly_follows_only(self, pointer: PointerId, before: Contest<Name, State>) -> Bool {
+  every other: PointerId {
+    if @follows(other) { other == pointer or before.follows(other) }
+  }
+}
+
 // A gesture or an undecided attempt hangs if nothing is to come that could end it.
 spec fn Attempt.hangs(self) -> Bool {
   @stage is :waiting | :running
@@ -158,7 +168,8 @@ spec fn Contest.none_hangs(self) -> Bool {
 
 // --- Deferred claims ---
 
-// Whether this attempt would be ahead of a deferred claim, if they were rivals.
+// Whether this attempt would be ahead of a deferred claim, if they were rivals. It's the spec of
+// the order in `Attempt.is_ahead_of`, so the two must share no code.
 spec fn Attempt.outranks(self, claimant: Attempt<Name, State>) -> Bool {
   ours = @touches.count(touch => touch.is_down)
   theirs = claimant.touches.count(touch => touch.is_down)
@@ -296,7 +307,8 @@ spec fn Coast.slows_freely(self, settings: Coasting) -> Bool {
     and identical(@distance_to_rest, @first_speed / settings.slowing * @first_speed / 2.0)
 }
 
-// Whether this is a coasting gesture whose name a press lists.
+// Whether this is a coasting gesture whose name a press lists. It's the spec of
+// `Attempt.is_catchable_by`, so the two must share no code.
 spec fn Attempt.is_in_reach_of(self, contestants: [Contestant<Name, State>]) -> Bool {
   @stage == :running
     and @motion.coast is not none
