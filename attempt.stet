@@ -117,6 +117,9 @@ fn Attempt.move_touch(edit self, place: Size, position: Point, now: Time) -> Tou
 // A lift counts as a move to where it happened.
 fn Attempt.lift_touch(edit self, place: Size, position: Point, now: Time) -> Touch {
   proved require place < @touches.size and @touches[place].is_down
+  claim every pointer: PointerId {
+    if @follows(pointer) { (old self).follows(pointer) }
+  }
 
   _ = @move_touch(place, position, now)
   @touches[place].is_down = false
@@ -145,6 +148,7 @@ fn Attempt.ask(
     result.timer == :keep and result.decision is :wait | :claim | :finish
   }
 
+  claim if cause is :lifted(_) and (old self).is_coasting() { result.decision == :claim }
   claim identical(self, Attempt { ..old self, recogniser: @recogniser })
 
   // A press that's being offered is shown with the others, though the attempt doesn't hold it yet.

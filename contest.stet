@@ -257,6 +257,15 @@ fn Contest.lift(
       @attempts[done].stage == :over or not @attempts[done].follows(pointer)
     }
 
+    invariant every other, before in old @attempts {
+      other < at or @attempts[other].is_unchanged_or_beaten(before)
+    }
+
+    invariant if (old self).none_hangs() { @none_hangs() }
+    invariant every other: PointerId {
+      if @follows(other) { (old self).follows(other) }
+    }
+
     edit attempt = @attempts[at]
     if attempt.stage == :over { continue }
     place = attempt.find_down(pointer) else continue
@@ -272,6 +281,11 @@ fn Contest.lift(
 fn Contest.set_off(edit self, at: Size, coast: Coast) {
   proved require at < @attempts.size and @attempts[at].stage != :over
   proved require @attempts[at].can_coast()
+  claim @attempts.size == old @attempts.size
+  claim @attempts[at].stage == :running and @attempts[at].is_coasting()
+  claim every other, before in old @attempts {
+    other == at or @attempts[other].is_unchanged_or_beaten(before)
+  }
 
   @begin(at)
   @attempts[at].motion.coast = coast

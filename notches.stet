@@ -16,7 +16,8 @@ fn Notches.aim(self, free: Coast, axis: Axis) -> Coast? {
   notch = @origin % @spacing
   start = axis.part_of(free.total_at_start.offset.map(each => each - notch)).dot(free.direction)
   match @target(start, free.distance_to_rest, free.first_speed) {
-    :ahead(distance, near_enough) => free.resting_after(distance, near_enough)
+    // A notch that's under the lift may be a hair behind it.
+    :ahead(distance, near_enough) => free.resting_after(max(0.0, distance), near_enough)
     :behind => none
     :anywhere => free
   }
@@ -35,9 +36,8 @@ fn Notches.target(self, start: F64, free_distance: F64, speed: F64) -> Target {
   spec is_modest =
     start.abs() <= 1e6 and 0.0 <= free_distance <= 1e6 and 1e-3 <= @spacing <= 1e6 and speed > 0.0
 
-  claim if result is :ahead(ahead, _) { ahead >= 0.0 }
   claim if is_modest and result is :ahead(ahead, _) {
-    is_nearest_notch(ahead, start, free_distance, @spacing)
+    ahead >= -1e-5 and is_nearest_notch(ahead, start, free_distance, @spacing)
   }
 
   claim if is_modest and result is :behind {
@@ -68,7 +68,7 @@ fn Notches.target(self, start: F64, free_distance: F64, speed: F64) -> Target {
   // The notch is chosen now, so the whole allowance applies. The error in `distance` doesn't shrink
   // with the spacing, and mustn't make a notch that's under the lift seem to be behind it.
   if distance < -allowance { return :behind }
-  :ahead(max(0.0, distance), max(0.0, distance - allowance))
+  :ahead(distance, max(0.0, distance - allowance))
 }
 
 // A difference below this, relative to a coast's distances, is taken for rounding error.
