@@ -21,9 +21,7 @@ type Attempt<Name: Owned + Copy + Equal, State: Owned + Copy> {
   }
 
   // Only a recogniser that's set to coast does so, and no pointer's event can reach it meanwhile.
-  claim if @motion.coast is not none {
-    @recogniser.coasting() is not none and every touch in @touches { not touch.is_down }
-  }
+  claim if @motion.coast is not none { @can_coast() }
 
 fn holds(touches: [Touch], press: PressId) -> Bool {
   claim result == any touch in touches { touch.press == press }
@@ -118,7 +116,9 @@ fn Attempt.move_touch(edit self, place: Size, position: Point, now: Time) -> Tou
 fn Attempt.lift_touch(edit self, place: Size, position: Point, now: Time) -> Touch {
   proved require place < @touches.size and @touches[place].is_down
   claim every pointer: PointerId {
-    if @follows(pointer) { (old self).follows(pointer) }
+    if @follows(pointer) {
+      (old self).follows(pointer) and pointer != (old @touches)[place].pointer
+    }
   }
 
   _ = @move_touch(place, position, now)

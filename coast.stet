@@ -27,6 +27,19 @@ fn Attempt.coast_after_lift(self, now: Time) -> Coast? {
     coast.slows_freely(coasting)
   }
 
+  // Nor does anything then stop a gesture that's lifted fast enough from coasting.
+  spec lift_speed = speed_of(@motion.velocity(now))
+
+  claim if @stage == :running
+      and @can_coast()
+      and now < latest_time
+      and not @recogniser.has_notches_that_count()
+      and @recogniser.coasting() is some(coasting)
+      and lift_speed.is_finite()
+      and lift_speed >= coasting.least_speed {
+    result is not none
+  }
+
   // No notch pulls it backwards.
   claim if result is some(coast) { not (coast.distance_to_rest < 0.0) }
 

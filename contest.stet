@@ -283,6 +283,7 @@ fn Contest.set_off(edit self, at: Size, coast: Coast) {
   proved require @attempts[at].can_coast()
   claim @attempts.size == old @attempts.size
   claim @attempts[at].stage == :running and @attempts[at].is_coasting()
+  claim identical(@attempts[at].touches, (old @attempts)[at].touches)
   claim every other, before in old @attempts {
     other == at or @attempts[other].is_unchanged_or_beaten(before)
   }
