@@ -39,6 +39,9 @@ fn share_a_press(ours: [Touch], theirs: [Touch]) -> Bool {
 
 fn fingers_down(touches: [Touch]) -> Size { touches.count(touch => touch.is_down) }
 
+// Unlike a count, this stops at the first one.
+fn has_finger_down(touches: [Touch]) -> Bool { touches.any(touch => touch.is_down) }
+
 // Where the press that this pointer is making now is in `touches`.
 fn Attempt.find_down(self, pointer: PointerId) -> Size? {
   @touches.find_where(touch => touch.is_down and touch.pointer == pointer)
@@ -67,7 +70,7 @@ fn Attempt.stop_coasting(edit self, now: Time) {
 }
 
 // Whether something is still to come that will give the attempt a turn.
-fn Attempt.expects_a_turn(self) -> Bool { @deadline is not none or fingers_down(@touches) > 0 }
+fn Attempt.expects_a_turn(self) -> Bool { @deadline is not none or has_finger_down(@touches) }
 
 // Deferred claims are in one strict order, so they can't wait for each other in a circle.
 fn Attempt.is_ahead_of(self, claimant: Attempt<Name, State>) -> Bool {

@@ -43,18 +43,17 @@ fn Attempt.coast_after_lift(self, now: Time) -> Coast? {
   // No notch pulls it backwards.
   claim if result is some(coast) { not (coast.distance_to_rest < 0.0) }
 
-  // It has to be a drag or a pinch that's set to coast, and that has begun or is begun by this
-  // lift.
+  // It has to be set to coast, and either have begun or be begun by this lift.
+  settings = try @recogniser.coasting()
   has_begun = @stage == :running
-  (settings, axis) = match @recogniser {
-    :drag(drag) if has_begun or drag.has_moved_enough(@touches) => (try drag.coasting, drag.axis)
-    :pinch(pinch) if has_begun or pinch.has_moved_enough(@touches) =>
-      (try pinch.coasting, Axis.both)
+  axis: Axis = match @recogniser {
+    :drag(drag) if has_begun or drag.has_moved_enough(@touches) => drag.axis
+    :pinch(pinch) if has_begun or pinch.has_moved_enough(@touches) => :both
     else => return none
   }
 
   // This has to be its last finger, and the clock has to have room for a deadline.
-  if fingers_down(@touches) > 0 or now == latest_time { return none }
+  if has_finger_down(@touches) or now == latest_time { return none }
 
   // Notches only count along one axis, and then the rest of the velocity doesn't.
   notches = if axis == :both { none } else { settings.notches }

@@ -72,7 +72,7 @@ fn Motion.add(edit self, before: [Point], after: [Point], now: Time) {
 }
 
 fn positions_down(touches: [Touch]) -> List<Point> {
-  touches.filter(touch => touch.is_down).map(touch => touch.position)
+  touches.filter_map(touch => if touch.is_down { some(touch.position) } else { none })
 }
 
 // The centre of the pointers that are down, or of all of them once they've all lifted.
